@@ -1,0 +1,105 @@
+// One night: which gowns last, and who sees them.
+import random { Rng }
+import ./city { Person, PersonId, Rank, population }
+import ./looks { Look }
+import ./register { Gown, Maker, Register, rare_size }
+import ./soap { hours_until_ball, luck_count }
+import ./taste { Sighting }
+
+const dance_partners = 4
+
+// A gown as it turned out on the night. `lifetime` is in hours.
+pub data Outfit { gown: Gown, maker: Maker, look: Look, is_rare: Bool, lifetime: Int }
+
+pub fn Outfit.has_lasted(self) -> Bool { @lifetime >= hours_until_ball }
+
+// Both lists have an item for each person.
+pub type Ball { pub readonly outfits: List<Outfit?>, pub readonly sightings: List<List<Sighting>> }
+  claim @outfits.size == population and @sightings.size == population
+  claim every seen in @sightings {
+    every sighting in seen { was_there(sighting, @outfits) }
+  }
+
+// The wearer really had a gown of that look, and it lasted until the ball.
+spec fn was_there(sighting: Sighting, outfits: [Outfit?]) -> Bool {
+  outfits.get(sighting.wearer) is some(some(outfit))
+    and outfit.look == sighting.look
+    and outfit.lifetime >= hours_until_ball
+}
+
+pub fn Ball.unattended() -> Ball {
+  Ball { outfits: List.filled(population, none), sightings: List.filled(population, []) }
+}
+
+pub fn Ball.hold(people: [Person], register: Register, edit rng: Rng) -> Ball {
+  var outfits = List<Outfit?>()
+  for id in 0..population { outfits.push(blow(register, id, edit rng)) }
+
+  var sightings = List<List<Sighting>>()
+  for id in 0..population {
+    sightings.push(notice(people[id], company_of(people[id], people, edit rng), people, outfits))
+  }
+
+  Ball { outfits, sightings }
+}
+
+fn blow(register: Register, owner: PersonId, edit rng: Rng) -> Outfit? {
+  gown = try register.gowns.get(owner)
+  edition = register.editions[gown.edition]
+  Outfit {
+    gown,
+    maker: edition.maker,
+    look: edition.design.look,
+    is_rare: edition.size <= rare_size,
+    lifetime: edition.design.lifetime(rng.below(luck_count)),
+  }
+}
+
+// She meets her idols, her admirers, and a few dance partners from within a rank of her own.
+fn company_of(guest: Person, people: [Person], edit rng: Rng) -> List<PersonId> {
+  highest = Rank.all[max(Int(guest.rank) - 1, 0)]
+  lowest = Rank.all[min(Int(guest.rank) + 1, Rank.all.size - 1)]
+  partners = rng.sample(
+    people[highest.first_id()..lowest.first_id() + lowest.size].map(other => other.id),
+    dance_partners,
+  )
+
+  var company = List<PersonId>()
+  for other in people {
+    is_met = guest.idols.has(other.id) or other.idols.has(guest.id) or partners.has(other.id)
+    if is_met and other.id != guest.id { company.push(other.id) }
+  }
+
+  company
+}
+
+fn notice(
+  guest: Person,
+  company: [PersonId],
+  people: [Person],
+  outfits: [Outfit?],
+) -> List<Sighting> {
+  claim every sighting in result {
+    company.has(sighting.wearer) and was_there(sighting, outfits)
+  }
+
+  var seen = List<Sighting>()
+  for wearer in company {
+    outfit = outfits[wearer] else continue
+    if not outfit.has_lasted() { continue }
+    regard = guest.regard_for(people[wearer])
+    seen.push(Sighting { wearer, look: outfit.look, regard, is_rare: outfit.is_rare })
+  }
+
+  seen
+}
+
+// The look that someone arrived in, if her gown lasted.
+pub fn Ball.worn_by(self, id: PersonId) -> Look? {
+  outfit = try @outfits[id]
+  if outfit.has_lasted() { outfit.look } else { none }
+}
+
+pub fn Ball.wearers_of(self, look: Look) -> Int {
+  @outfits.count(outfit => outfit is some(worn) and worn.has_lasted() and worn.look == look)
+}

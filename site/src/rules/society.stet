@@ -1,0 +1,58 @@
+// The people and their tastes. No other file can write to a society, and the only thing here that
+// does is `attend`.
+import random { Rng }
+import ./ball { Ball }
+import ./city { Person, PersonId, populate, population }
+import ./looks { Look, all_looks }
+import ./taste { Taste, craving, indifference }
+
+pub type Society {
+  pub readonly people: List<Person> where it.size == population,
+  pub readonly tastes: List<Taste>,
+  pub readonly last_ball: Ball,
+}
+  claim @tastes.size == population
+
+pub fn Society.new(edit rng: Rng) -> Society {
+  Society {
+    people: populate(edit rng),
+    tastes: List.filled(population, Taste()),
+    last_ball: Ball.unattended(),
+  }
+}
+
+pub fn Society.attend(edit self, ball: Ball) {
+  // Each taste is changed by what that person saw, and by nothing else.
+  claim every id: PersonId {
+    @tastes[id] == (old @tastes)[id].after_seeing(ball.sightings[id])
+  }
+
+  @tastes = List.filled_by(population, id => @tastes[id].after_seeing(ball.sightings[id]))
+  @last_ball = ball
+}
+
+pub fn Society.liking(self, id: PersonId, look: Look) -> Int {
+  @tastes[id].liking(@people[id], look)
+}
+
+pub type Mood = craves | nostalgic | open | dropped | disdains
+
+pub fn Society.mood(self, id: PersonId, look: Look) -> Mood {
+  liking = @liking(id, look)
+  opinion = @tastes[id].of(look)
+  if liking >= craving { return :craves }
+  if liking < indifference {
+    return if opinion.impression < 0 { :dropped } else { :disdains }
+  }
+
+  if opinion.memory == :forgotten { :nostalgic } else { :open }
+}
+
+pub fn Society.count(self, look: Look, mood: Mood) -> Int {
+  @people.count(person => @mood(person.id, look) == mood)
+}
+
+// The looks that someone craves, with her favourite first.
+pub fn Society.cravings(self, id: PersonId) -> List<Look> {
+  all_looks.filter(look => @liking(id, look) >= craving).sorted_by(look => -@liking(id, look))
+}
