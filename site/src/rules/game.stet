@@ -1,0 +1,139 @@
+// A season. It follows from a seed and the player's moves, with no other source of chance.
+import random { Rng }
+import ./accounts { Accounts }
+import ./ball { Ball }
+import ./city { PersonId }
+import ./looks { all_looks }
+import ./market
+import ./moves { Move, Plan, Refusal }
+import ./register { Register, keeps_promises }
+import ./soap { Recipe }
+import ./society { Society }
+import ./taste { indifference }
+
+pub const season_length = 20
+pub const window_size = 3
+pub const gifts_per_ball = 3
+const opening_cash = 600
+
+pub type Game {
+  pub readonly society: Society,
+  pub readonly register: Register,
+  pub readonly cash: Int = opening_cash,
+  pub readonly gifts_left: Int = gifts_per_ball,
+  pub readonly ledger: List<Accounts> = [],
+
+  // For each ball, how many people craved each look after it.
+  pub readonly history: List<List<Int>> = [],
+
+  bought: List<Recipe> = [],
+  rng: Rng,
+}
+  claim 0 <= @gifts_left <= gifts_per_ball
+
+pub fn Game.new(seed: Int) -> Game {
+  var rng = random.new(seed)
+  Game { society: Society(edit rng), register: Register(), rng }
+}
+
+pub fn Game.is_ruined(self) -> Bool { @cash < 0 }
+
+pub fn Game.is_over(self) -> Bool { @is_ruined() or @ledger.size >= season_length }
+
+pub fn Game.knows(self, recipe: Recipe) -> Bool { recipe.price() == 0 or @bought.has(recipe) }
+
+// Why a move can't be made now, or none if it can.
+pub fn Game.refusal(self, move: Move) -> Refusal? {
+  if @is_over() { return :season_over }
+  match move {
+    :learn(recipe) if @knows(recipe) => :already_known
+    :learn(recipe) if recipe.price() > @cash => :too_dear
+    :announce(plan) => @refusal_to_announce(plan)
+    :reprice(id, _) | :withdraw(id) | :give(id, _) if not @is_selling(id) => :not_on_sale
+    :give(id, person) => @refusal_of_gift(id, person)
+    else => none
+  }
+}
+
+fn Game.is_selling(self, id: Int) -> Bool {
+  @register.editions.get(id) is some(edition) and edition.maker == :house and edition.is_on_sale()
+}
+
+fn Game.refusal_to_announce(self, plan: Plan) -> Refusal? {
+  window = @register.window(:house)
+  if not plan.design.recipes().all(recipe => @knows(recipe)) { return :unknown_recipe }
+  if window.any(id => @register.editions[id].design.look == plan.design.look) {
+    return :already_on_sale
+  }
+
+  if window.size >= window_size { return :window_full }
+  if plan.cost() > @cash { :too_dear } else { none }
+}
+
+fn Game.refusal_of_gift(self, id: Int, person: PersonId) -> Refusal? {
+  if @register.gowns.has(person) { return :already_dressed }
+  if @society.liking(person, @register.editions[id].design.look) < indifference { return :unwanted }
+  if @gifts_left == 0 { :no_gifts_left } else { none }
+}
+
+// A move that's refused does nothing.
+pub fn Game.play(edit self, move: Move) {
+  claim keeps_promises(old @register.editions, @register.editions)
+
+  // No announcement, price or gift changes a taste until it's seen at a ball.
+  claim if move is not :open_ball { identical(@society, old @society) }
+
+  // The house never spends money that it doesn't have.
+  claim if move is not :open_ball and old @cash >= 0 { @cash >= 0 }
+
+  if @refusal(move) is not none { return }
+  match move {
+    :learn(recipe) => {
+      @cash -= recipe.price()
+      @bought.push(recipe)
+    }
+    :announce(plan) => {
+      @cash -= plan.cost()
+      _ = @register.announce(:house, plan.design, plan.size, plan.price)
+    }
+    :reprice(id, price) => @register.reprice(id, price)
+    :withdraw(id) => @register.withdraw(id)
+    :give(id, person) => if @register.issue(id, person, 0) { @gifts_left -= 1 }
+    :open_ball => {
+      @hold_ball()
+      @settle_accounts()
+    }
+  }
+}
+
+fn Game.hold_ball(edit self) {
+  market.open_shops(edit @register, @society.people, @society.tastes)
+  @society.attend(Ball.hold(@society.people, @register, edit @rng))
+  @register.burst_all()
+  @history.push(all_looks.map(look => @society.count(look, :craves)))
+}
+
+fn Game.settle_accounts(edit self) {
+  accounts = Accounts.of(@society.last_ball.outfits)
+  @cash += accounts.net()
+  @ledger.push(accounts)
+  @gifts_left = gifts_per_ball
+}
+
+// Who would buy from which edition if the shops opened now, with `plan` announced too if there is
+// one.
+pub fn Game.orders(self, plan: Plan? = none) -> Map<PersonId, Int> {
+  var register = copy @register
+  if plan is some(extra) {
+    _ = register.announce(:house, extra.design, extra.size, extra.price)
+  }
+
+  market.open_shops(edit register, @society.people, @society.tastes)
+
+  var orders = Map<PersonId, Int>()
+  for buyer, gown in register.gowns {
+    if gown.paid > 0 { orders[buyer] = gown.edition }
+  }
+
+  orders
+}

@@ -1,0 +1,74 @@
+import ./looks { Look, Shape, Sheen }
+import ./soap { Design }
+
+fn plan_for(shape: Shape, sheen: Sheen, size: Int = 20) -> Plan {
+  Plan { design: Design { look: Look { shape, sheen }, soap: :suds }, size, price: 31 }
+}
+
+// A new game with one edition in its window, and that edition's id.
+fn opened() -> (Game, Int) {
+  var game = Game(1)
+  game.play(:announce(plan_for(:bell, :rose)))
+  id = game.register.window(:house)[0]
+  (game, id)
+}
+
+test "an edition costs a wand and all of its soap" {
+  (game, _) = opened()
+  expect game.cash == 600 - 40 - 20 * 4
+  expect game.refusal(:announce(plan_for(:tulip, :rose, size: 110))) is none
+  expect game.refusal(:announce(plan_for(:tulip, :rose, size: 111))) == :too_dear
+}
+
+test "a recipe is paid for once, and unlocks its shape" {
+  var game = Game(1)
+  expect game.refusal(:announce(plan_for(:mermaid, :rose))) == :unknown_recipe
+  expect game.refusal(:learn(:shape(:froth))) == :too_dear
+  for _ in 0..2 { game.play(:learn(:shape(:mermaid))) }
+  expect game.cash == 300
+  expect game.refusal(:announce(plan_for(:mermaid, :rose))) is none
+}
+
+test "the window holds three different looks" {
+  var (game, first) = opened()
+  expect game.refusal(:announce(plan_for(:bell, :rose))) == :already_on_sale
+  game.play(:announce(plan_for(:bell, :azure)))
+  game.play(:announce(plan_for(:tulip, :rose)))
+  expect game.refusal(:announce(plan_for(:tulip, :azure))) == :window_full
+  game.play(:withdraw(first))
+  expect game.refusal(:announce(plan_for(:tulip, :azure))) is none
+  expect game.refusal(:reprice(first, 5)) == :not_on_sale
+}
+
+test "three people can each be given one gown that they'd wear" {
+  var (game, id) = opened()
+  expect game.refusal(:give(id, 10)) == :unwanted
+  for person in 30..33 { game.play(:give(id, person)) }
+  expect game.refusal(:give(id, 30)) == :already_dressed
+  expect game.refusal(:give(id, 33)) == :no_gifts_left
+  expect game.register.editions[id].left() == 17
+  game.play(:open_ball)
+  expect game.gifts_left == 3 and game.cash == 480 - 60
+}
+
+test "the order book foretells the sales, and a burst gown is half refunded" {
+  var (game, id) = opened()
+  for person in [30, 40, 50] { game.play(:give(id, person)) }
+  game.play(:open_ball)
+  orders = game.orders()
+  buyers = orders.keys().filter(buyer => orders.get(buyer) == id)
+  game.play(:open_ball)
+
+  burst = buyers.count(buyer => game.society.last_ball.worn_by(buyer) is none)
+  expect 0 < burst < buyers.size
+  expect game.register.editions[id].owners[3..] == buyers
+  expect game.cash == 420 + 31 * buyers.size - 15 * burst - 60
+}
+
+test "a house that can't pay its rent is closed" {
+  var game = Game(1)
+  for _ in 0..10 { game.play(:open_ball) }
+  expect game.cash == 0 and not game.is_over()
+  game.play(:open_ball)
+  expect game.is_ruined() and game.refusal(:open_ball) == :season_over
+}

@@ -1,0 +1,37 @@
+// What the player can do, and why she may be refused.
+import json { Json }
+import ./city { PersonId }
+import ./register { EditionSize, Price }
+import ./soap { Design, Recipe }
+
+// Each edition is blown through a wand of its own.
+pub const wand_fee = 40
+
+pub data Plan { design: Design, size: EditionSize, price: Price }
+
+// The soap for a whole edition is paid for when it's announced.
+pub fn Plan.cost(self) -> Int { wand_fee + @size * @design.cost() }
+
+pub type Move =
+  | learn(Recipe)
+  | announce(Plan)
+  | reprice(edition: Int, price: Price)
+  | withdraw(edition: Int)
+  | give(edition: Int, person: PersonId)
+  | open_ball
+
+pub Plan is Json
+pub Move is Json
+
+pub table Refusal | reason: Str {
+  season_over     | "The season is over."
+  too_dear        | "You can't afford that."
+  already_known   | "You already have that recipe."
+  unknown_recipe  | "You need the recipe first."
+  window_full     | "Your window is full. Withdraw an edition first."
+  already_on_sale | "That look is already in your window."
+  not_on_sale     | "That edition isn't in your window."
+  no_gifts_left   | "You've given all your gifts for this ball."
+  already_dressed | "She already has a gown for this ball."
+  unwanted        | "She wouldn't be seen in it."
+}
