@@ -7,6 +7,7 @@ import ./looks { all_looks }
 import ./market
 import ./moves { Move, Plan, Refusal }
 import ./register { Register, keeps_promises }
+import ./rivals
 import ./soap { Recipe }
 import ./society { Society }
 import ./taste { indifference }
@@ -15,6 +16,9 @@ pub const season_length = 20
 pub const window_size = 3
 pub const gifts_per_ball = 3
 const opening_cash = 600
+
+// The rivals have had the city to themselves for this many balls.
+pub const balls_before_opening = 6
 
 pub type Game {
   pub readonly society: Society,
@@ -33,7 +37,9 @@ pub type Game {
 
 pub fn Game.new(seed: Int) -> Game {
   var rng = random.new(seed)
-  Game { society: Society(edit rng), register: Register(), rng }
+  var game = Game { society: Society(edit rng), register: Register(), rng }
+  for _ in 0..balls_before_opening { game.hold_ball() }
+  game
 }
 
 pub fn Game.is_ruined(self) -> Bool { @cash < 0 }
@@ -111,6 +117,7 @@ fn Game.hold_ball(edit self) {
   @society.attend(Ball.hold(@society.people, @register, edit @rng))
   @register.burst_all()
   @history.push(all_looks.map(look => @society.count(look, :craves)))
+  rivals.dress_windows(edit @register, @society, edit @rng)
 }
 
 fn Game.settle_accounts(edit self) {

@@ -2,7 +2,7 @@
 // does is `attend`.
 import random { Rng }
 import ./ball { Ball }
-import ./city { Person, PersonId, populate, population }
+import ./city { Person, PersonId, admirers_of, populate, population }
 import ./looks { Look, all_looks }
 import ./taste { Taste, craving, indifference }
 
@@ -55,4 +55,17 @@ pub fn Society.count(self, look: Look, mood: Mood) -> Int {
 // The looks that someone craves, with her favourite first.
 pub fn Society.cravings(self, id: PersonId) -> List<Look> {
   all_looks.filter(look => @liking(id, look) >= craving).sorted_by(look => -@liking(id, look))
+}
+
+// What each person who craves a look can pay, with the least first.
+pub fn Society.means_of_admirers(self, look: Look) -> List<Int> {
+  @people.filter(person => @mood(person.id, look) == :craves).map(person => person.means).sorted()
+}
+
+// Everyone who would wear a look, by rank and then by how many admire her.
+pub fn Society.muses_for(self, look: Look) -> List<PersonId> {
+  willing = @people.filter(person => @liking(person.id, look) >= indifference)
+  ranked =
+    willing.map(person => (Int(person.rank), -admirers_of(@people, person.id).size, person.id))
+  ranked.sorted().map(((_, _, id)) => id)
 }

@@ -39,7 +39,7 @@ fn leaning(person: Person, look: Look) -> Int {
 
   shortfall = max(person.rank.standard - look.finery(), 0)
   if shortfall > 0 { return -8 * shortfall }
-  Int(look.shape == person.pet_shape) * 8 + Int(look.sheen == person.pet_sheen) * 8
+  Int(look.shape == person.pet_shape) * 8 + Int(look.sheen == person.pet_sheen) * 6
 }
 
 pub fn Taste.liking(self, person: Person, look: Look) -> Int {
@@ -101,7 +101,7 @@ fn Opinion.crowded_out_by(self, gowns_seen: Size) -> Opinion {
 
   push = min(gowns_seen, 4)
   impression = if @impression > 0 {
-    max(@impression - 3 * push, 0)
+    max(@impression - 10 - 2 * push, 0)
   } else {
     min(@impression + 5 * push, 0)
   }

@@ -61,5 +61,5 @@ test "she isn't nostalgic for a look that she never dropped" {
 test "the great look down on plain looks, and everyone has her pets" {
   princess = Person { ..lady, rank: :royalty }
   expect Taste().liking(princess, rose_bell) == -48
-  expect Taste().liking(princess, Look { shape: :froth, sheen: :gilt }) == 16
+  expect Taste().liking(princess, Look { shape: :froth, sheen: :gilt }) == 14
 }

@@ -1,0 +1,59 @@
+// The two other houses. They use the same register and the same shops as the player does.
+import random { Rng }
+import ./city { grandest_rank_for }
+import ./looks { Look, all_looks }
+import ./register { Maker, Price, Register }
+import ./soap { Design }
+import ./society { Society }
+
+// The copyist takes notice once this many people crave one look.
+pub const worth_copying = 60
+
+// The rivals move first, so the player always sees what she's up against.
+pub fn dress_windows(edit register: Register, society: Society, edit rng: Rng) {
+  for maker in [Maker.couturier, Maker.copyist] { mark_down(edit register, maker, society) }
+  if register.window(:couturier).is_empty() { launch(edit register, society, edit rng) }
+  if register.window(:copyist).size < 2 { imitate(edit register, society) }
+}
+
+fn mark_down(edit register: Register, maker: Maker, society: Society) {
+  for id in register.window(maker) {
+    match asking_price(maker, society, register.editions[id].design.look) {
+      some(price) => register.reprice(id, price)
+      none => register.withdraw(id)
+    }
+  }
+}
+
+// The couturier sells to the richer half of a look's admirers, and would sooner withdraw it than
+// sell it cheap. The copyist sells to them all, for as long as they're a crowd.
+fn asking_price(maker: Maker, society: Society, look: Look) -> Price? {
+  means = society.means_of_admirers(look)
+  if maker == :copyist {
+    return if means.size >= 15 { Price.of(means[0]) } else { none }
+  }
+
+  median = try means.get(means.size / 2)
+  if median >= 25 { Price.of(median) } else { none }
+}
+
+// The couturier gives a fine look that nobody has tired of to the most admired people who'll wear
+// it.
+fn launch(edit register: Register, society: Society, edit rng: Rng) {
+  unspoilt = all_looks.filter(
+    look => grandest_rank_for(look).is_above(:gentry) and society.count(look, :dropped) == 0
+  )
+  look = rng.choice(unspoilt) else return
+  id = register.announce(:couturier, Design { look, soap: :ambergris }, 70, 150)
+  muses = society.muses_for(look)
+  for muse in muses[..min(muses.size, 2)] { _ = register.issue(id, muse, 0) }
+}
+
+fn imitate(edit register: Register, society: Society) {
+  copied = register.window(:copyist).map(id => register.editions[id].design.look)
+  others = all_looks.filter(look => not copied.has(look))
+  look = others.max_by(look => society.count(look, :craves)) else return
+  if society.count(look, :craves) < worth_copying { return }
+  price = asking_price(:copyist, society, look) else return
+  _ = register.announce(:copyist, Design { look, soap: :glycerine }, 150, price)
+}
