@@ -1,7 +1,7 @@
 // A look is a shape in a sheen. It's all that anyone remembers of a gown, whoever made it.
 import json { Json }
 
-// `finery` is what snobs look for, `cost` is in crowns a gown, and `recipe_price` is 0 for what a
+// `finery` is what snobs look for, `cost` is in pounds a gown, and `recipe_price` is 0 for what a
 // new house already knows. An elaborate shape takes `strain` hours off its gown's life.
 pub table Shape | label: Str | finery: Int | cost: Int | strain: Int | recipe_price: Int {
   bell          | "Bell"     | 0           | 1         | 0           | 0

@@ -31,7 +31,7 @@ test "she buys the look that she likes best, and not the cheapest" {
   expect choose([offer(liked, 5), offer(adored, 70), offer(unseen, 1)], lady, her_taste()) == 1
 }
 
-test "she settles for her second choice when the first is a crown too dear" {
+test "she settles for her second choice when the first is a pound too dear" {
   expect choose([offer(liked, 5), offer(adored, 71)], lady, her_taste()) == 0
 }
 
