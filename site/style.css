@@ -1,6 +1,6 @@
 @import "stet/look";
 
-@palette { color: #e9c46a }
+@palette { color: #9b7fe8 }
 
 /* It's always night in the ballroom, so the page is dark whatever the device prefers. */
 :root {
@@ -22,7 +22,7 @@ body {
   background: radial-gradient(90rem 40rem at 50% 0, #2c1d4d, transparent) no-repeat var(--background);
 }
 
-h1, h2, h3 { font-weight: 500; letter-spacing: 0.01em; margin: 0 }
+h1, h2, h3 { font-family: var(--font-heading); font-weight: 500; letter-spacing: 0.01em; margin: 0 }
 h2 { font-size: 1.3rem; color: var(--gold) }
 h3 { font-size: 1.1rem }
 p { margin: 0 }

@@ -1,6 +1,7 @@
 import widgets/tooltips
 import ./season
 import ./views/atelier { Atelier }
+import ./views/ballroom { Ballroom }
 import ./views/words { money }
 
 view Page() {
@@ -13,6 +14,7 @@ view Page() {
     </header>
     <main>
       <div class="side"><Atelier/></div>
+      <div class="stage"><section class="panel" aria-label="Society"><Ballroom/></section></div>
     </main>
     <tooltips.Tooltips/>
   </div>

@@ -13,3 +13,13 @@ test "a locked look can be tried on, and its recipes bought one at a time" {
   expect tab.texts(css("#purse")) == ["£300"]
   expect not tab.is_visible("Buy the Absinthe recipe for £300")
 }
+
+test "choosing a look makes the chart follow it" {
+  tab = open_tab("/")
+  tab.click("Tulip")
+  expect tab.attribute("Only Rose Tulip", "aria-pressed") == "true"
+  expect tab.texts(css("#legend span"))
+    == ["♥ 0 crave it", "✕ 0 are off it", "✦ 0 are nostalgic", "26 are too grand"]
+  tab.click("Every craze")
+  expect tab.count(css("#legend span")) == 0
+}

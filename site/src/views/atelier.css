@@ -6,7 +6,7 @@ fieldset { display: grid; grid-template-columns: repeat(3, 1fr); gap: 4px; margi
 fieldset.soaps { grid-template-columns: repeat(2, 1fr) }
 legend { margin: 0 0 2px; padding: 0; font-size: 0.72rem; font-weight: 400; color: var(--muted-foreground) }
 
-.choice { min-height: 1.75rem; gap: 3px; padding: 0; border-color: var(--border); border-radius: 1rem; background: #2b2450; font-size: 0.8rem }
+.choice { min-height: 1.75rem; gap: 3px; padding: 0; border: 1px solid var(--border); border-radius: 1rem; background: #2b2450; font-size: 0.8rem }
 .choice :global(svg) { width: 0.7rem; height: 0.7rem }
 .choice.locked { border-style: dashed; background: none; color: var(--muted-foreground) }
 .choice:hover { background: #382f66 }

@@ -1,0 +1,49 @@
+// The two hundred, with what they wore and what they feel.
+import browser
+import ./bubble { hue_of }
+import ./pen { Pen }
+import ./scene { Feeling, Figure }
+import ./seating { Spot, back_to_front, spots }
+import ./sprites { complexions, stamp }
+
+const heart = "M 0 4.6 C -8 -1 -3.5 -7 0 -2.6 C 3.5 -7 8 -1 0 4.6"
+const star = "M 0 -5 Q 1 -1 5 0 Q 1 1 0 5 Q -1 1 -5 0 Q -1 -1 0 -5"
+
+const cross =
+  "M -3.6 -2.4 L 2.4 3.6 L 3.6 2.4 L -2.4 -3.6 Z M 2.4 -3.6 L -3.6 2.4 L -2.4 3.6 L 3.6 -2.4 Z"
+
+pub fn paint_crowd(pen: Pen, figures: [Figure], seconds: F64) {
+  for id, figure in figures {
+    if figure.feeling is some(feeling) and feeling.mood == :craves {
+      stamp(pen, :glow(feeling.look.sheen), spots[id])
+    }
+  }
+
+  for id in back_to_front {
+    figure = figures[id]
+    swayed = Spot { ..spots[id], x: spots[id].x + 0.9 * (seconds * 1.4 + F64(id)).sin() }
+    opacity = if figure.feeling?.mood == :disdains { 0.3 } else { 1.0 }
+    stamp(pen, :woman(id % complexions.size), swayed, opacity: opacity)
+    if figure.wears is some(look) { stamp(pen, :gown(look), swayed, opacity: opacity) }
+  }
+
+  for id, figure in figures {
+    if figure.feeling is some(feeling) { paint_feeling(pen, feeling, spots[id]) }
+  }
+}
+
+// The sign floats over her raised hand.
+fn paint_feeling(pen: Pen, feeling: Feeling, spot: Spot) {
+  (sign, color) = match feeling.mood {
+    :craves => (heart, "hsl({hue_of(feeling.look.sheen)} 100% 70%)")
+    :nostalgic => (star, "#fff3cf")
+    :dropped => (cross, "#a59cc4")
+    :open | :disdains => return
+  }
+
+  pen.save()
+  pen.translate(spot.x + 0.26 * spot.stature, spot.y - 0.9 * spot.stature)
+  pen.fill_style = color
+  pen.fill(Path2D(sign))
+  pen.restore()
+}

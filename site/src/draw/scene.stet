@@ -1,0 +1,22 @@
+// What the ballroom shows of each person. It's worked out once for each change, and not each frame.
+import ../rules/city { PersonId, population }
+import ../rules/game { Game }
+import ../rules/looks { Look }
+import ../rules/society { Mood }
+
+pub data Feeling { look: Look, mood: Mood }
+
+pub data Figure { wears: Look?, feeling: Feeling? }
+
+// Shows what everyone feels about the `traced` look, or else about her own favourite.
+pub fn figures_of(game: Game, traced: Look?) -> List<Figure> {
+  List.filled_by(population, id => Figure {
+    wears: game.society.last_ball.worn_by(id),
+    feeling: feeling_of(game, id, traced),
+  })
+}
+
+fn feeling_of(game: Game, id: PersonId, traced: Look?) -> Feeling? {
+  look = traced else try game.society.cravings(id).first()
+  Feeling { look, mood: game.society.mood(id, look) }
+}
