@@ -1,0 +1,61 @@
+import test_tabs { open_tab }
+import ./helpers { open_season, text_of }
+
+with test_tabs
+
+test "a move outlasts a reload, and can still be undone" {
+  tab = open_tab("/")
+  expect tab.is_disabled("Undo")
+  tab.click("Castile")
+  tab.click("Buy the Castile recipe for £350")
+  tab.reload()
+  expect text_of(tab, "#purse") == "£250"
+  tab.click("Undo")
+  expect text_of(tab, "#purse") == "£600"
+}
+
+test "a ball can't be undone" {
+  tab = open_season([:open_ball, :learn(:soap(:castile))])
+  tab.click("Undo")
+  expect text_of(tab, "#purse") == "£540" and tab.is_disabled("Undo")
+}
+
+test "two tabs play the same season" {
+  first = open_season([])
+  second = open_tab("/")
+  second.click("Mermaid")
+  second.click("Buy the Mermaid recipe for £300")
+  first.click("Absinthe")
+  first.click("Buy the Absinthe recipe for £300")
+  expect text_of(first, "#purse") == "£0" and text_of(second, "#purse") == "£0"
+}
+
+test "a new season is started only once that's confirmed" {
+  tab = open_season([:open_ball])
+  tab.click("New season")
+  tab.click("Cancel")
+  expect text_of(tab, "#balls") == "19"
+  tab.click("New season")
+  tab.click("Start again")
+  expect text_of(tab, "#balls") == "20" and text_of(tab, "#purse") == "£600"
+}
+
+test "a save with impossible moves, or one that can't be read, does no harm" {
+  tab = open_season([:give(99, 3), :learn(:sheen(:gilt)), :withdraw(-1)])
+  expect text_of(tab, "#purse") == "£600"
+  tab.store(:local, "season", "soap")
+  tab.reload()
+  expect text_of(tab, "#purse") == "£600"
+}
+
+test "play goes on when the browser can't save" {
+  tab = open_season([])
+  tab.set_storage_full(true)
+  for recipe in ["Mermaid", "Absinthe"] {
+    tab.click(recipe)
+    tab.click("Buy the {recipe} recipe for £300")
+  }
+
+  tab.click("Undo")
+  expect text_of(tab, "#purse") == "£300"
+}

@@ -1,0 +1,13 @@
+header { display: flex; flex-wrap: wrap; align-items: center; gap: 0.4rem 1.5rem; padding: 0.6rem 0 }
+
+h1 {
+  margin-right: auto;
+  font-size: 2rem;
+  background: linear-gradient(100deg, #ffb3d1, #f6dc9b, #a8f0c0, #9edcff, #cdb0ff);
+  background-clip: text;
+  color: transparent;
+}
+
+.facts { gap: 1.5rem }
+#purse { min-width: 4rem; color: var(--gold) }
+.tools { display: flex }

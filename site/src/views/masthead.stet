@@ -1,0 +1,49 @@
+// The top of the page: how the house stands, and the buttons for the whole season.
+import icons { Icon }
+import widgets/dialog
+import ../rules/accounts { rent }
+import ../rules/game { season_length }
+import ../season
+import ./words { money }
+
+pub view Masthead() {
+  <header>
+    <h1>"The House " <i>"of"</i> " Bubbles"</h1>
+    <dl class="facts">
+      <div><dt>"Balls to go"</dt><dd id="balls">{season_length - season.game.ledger.size}</dd></div>
+      <div><dt>"Rent a ball"</dt><dd>{money(rent)}</dd></div>
+      <div><dt>"Purse"</dt><dd id="purse">{money(season.game.cash)}</dd></div>
+    </dl>
+    <div class="tools">
+      <button
+        class="ghost icon"
+        aria-label="Undo"
+        data-tip="Undo"
+        disabled={not season.can_undo}
+        on.click={season.undo()}
+      >
+        <Icon name={icons.undo_2}/>
+      </button>
+      <button
+        class="ghost icon"
+        aria-label="New season"
+        data-tip="New season"
+        on.click={await offer_new_season()}
+      >
+        <Icon name={icons.refresh_cw}/>
+      </button>
+    </div>
+  </header>
+}
+
+fn offer_new_season() {
+  detail = "You'll start again in a new city, and this season will be lost."
+  if await dialog.confirm(
+    "Close the house?",
+    detail: detail,
+    accept: "Start again",
+    is_destructive: true,
+  ) {
+    season.start_again()
+  }
+}
