@@ -2,18 +2,18 @@
 
 @palette { color: #9b7fe8 }
 
-/* It's always night in the ballroom, so the page is dark whatever the device prefers. */
+/* It's always night in the ballroom, so the page is dark everywhere but on paper. */
 :root {
   color-scheme: dark;
   --font-size: 14px;
   --spacing: 3.5px;
   --font-heading: Didot, "Bodoni MT", "Playfair Display", Georgia, "Liberation Serif", serif;
-  --background: #120e24;
-  --card: #1c1735;
-  --popover: #251e45;
+  --background: light-dark(#fff, #120e24);
+  --card: light-dark(#fff, #1c1735);
+  --popover: light-dark(#fff, #251e45);
   --border: #383060;
-  --foreground: #f4eefc;
-  --muted-foreground: #b3a9d2;
+  --foreground: light-dark(#111, #f4eefc);
+  --muted-foreground: light-dark(#555, #b3a9d2);
   --gold: #ecca7a;
   --scorn: #ff8f8f;
 }

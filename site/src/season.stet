@@ -12,6 +12,7 @@ var diary: Diary = @saved.found else new_diary()
 // This is always what the diary replays to. It's kept so that a move needn't replay a whole season.
 pub var game: Game = @diary.replay()
 
+pub live orders = @game.orders()
 pub live can_undo = @diary.can_undo()
 
 fn new_diary() -> Diary { Diary { seed: Random.below(1_000_000) } }

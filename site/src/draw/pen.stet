@@ -8,14 +8,20 @@ pub const serif = `Didot, "Bodoni MT", Georgia, "Liberation Serif", serif`
 pub const gold = "#ecca7a"
 pub const faint = "#b3a9d2"
 
+// Bubbles are slow, so about thirty frames a second will do, and that spares the battery.
+const least_frame_ms = 28.0
+
 pub data Point { x: F64, y: F64 }
 
 // Paints a canvas afresh on each frame, in units of which `width` go across it. `paint` is given
 // the time in seconds, which stands still for someone who has asked for less motion.
 pub fn animate(canvas: HTMLCanvasElement, width: F64, height: F64, paint: fn(Pen, F64)) {
   pen = canvas.get_context("2d") else return
+  var painted_at = -least_frame_ms
   loop {
     now = await Window.next_frame()
+    if now - painted_at < least_frame_ms { continue }
+    painted_at = now
     wipe(pen, width, height)
     paint(pen, if prefers_stillness() { 0.0 } else { now / 1000.0 })
   }

@@ -127,13 +127,9 @@ fn Game.settle_accounts(edit self) {
   @gifts_left = gifts_per_ball
 }
 
-// Who would buy from which edition if the shops opened now, with `plan` announced too if there is
-// one.
-pub fn Game.orders(self, plan: Plan? = none) -> Map<PersonId, Int> {
+// Who would buy from which edition if the shops opened now.
+pub fn Game.orders(self) -> Map<PersonId, Int> {
   var register = copy @register
-  if plan is some(extra) {
-    _ = register.announce(:house, extra.design, extra.size, extra.price)
-  }
 
   market.open_shops(edit register, @society.people, @society.tastes)
 
@@ -143,4 +139,11 @@ pub fn Game.orders(self, plan: Plan? = none) -> Map<PersonId, Int> {
   }
 
   orders
+}
+
+pub fn Game.first_day_sales(self, plan: Plan) -> Int {
+  var register = copy @register
+  id = register.announce(:house, plan.design, plan.size, plan.price)
+  market.open_shops(edit register, @society.people, @society.tastes)
+  register.editions[id].owners.size
 }

@@ -9,6 +9,7 @@ import ../rules/city { grandest_rank_for }
 import ../rules/looks { Look, Shape, Sheen }
 import ../rules/soap { Design, Recipe, Soap }
 import ../season
+import ./announcement { Announcement }
 import ./words { money }
 
 pub view Atelier() {
@@ -66,6 +67,7 @@ pub view Atelier() {
       <div><dt>"Each costs"</dt><dd>{money(@design.cost())}</dd></div>
     </dl>
     for recipe in @missing key recipe.label() { <RecipeOffer recipe={recipe}/> }
+    if @missing.is_empty() { <Announcement design={@design}/> }
   </section>
 }
 

@@ -11,3 +11,4 @@ h1 {
 .facts { gap: 1.5rem }
 #purse { min-width: 4rem; color: var(--gold) }
 .tools { display: flex }
+.primary { width: 11rem; min-height: 2.5rem; border-radius: 2rem; font: 600 1.1rem var(--font-heading) }

@@ -33,6 +33,9 @@ pub view Masthead() {
         <Icon name={icons.refresh_cw}/>
       </button>
     </div>
+    <button class="primary" disabled={season.game.is_over()} on.click={season.play(:open_ball)}>
+      "Open the ball"
+    </button>
   </header>
 }
 

@@ -1,0 +1,65 @@
+// The last step of a design: how many, and for how much.
+import ../rules/moves { Plan, wand_fee }
+import ../rules/register { EditionSize, Price, rare_size }
+import ../rules/soap { Design }
+import ../season
+import ./dial { Dial }
+import ./words { money }
+
+pub view Announcement(design: Design) {
+  var size: EditionSize = 20
+  var price: Price = 30
+  var has_size = true
+  var has_price = true
+
+  live plan = Plan { design, size: @size, price: @price }
+  live refusal = season.game.refusal(:announce(@plan))
+  live buyers = season.game.first_day_sales(@plan)
+
+  fn set_size(typed: Int?) {
+    @has_size = typed is not none
+    @size = typed else return
+  }
+
+  fn set_price(typed: Int?) {
+    @has_price = typed is not none
+    @price = typed else return
+  }
+
+  <form on.submit={season.play(:announce(@plan))}>
+    <Dial
+      label="Edition"
+      name="Edition size"
+      number={@size}
+      usual={100}
+      most={200}
+      on.turn={set_size(value)}
+    />
+    <Dial
+      label="Price £"
+      name="Price"
+      number={@price}
+      usual={200}
+      most={999}
+      on.turn={set_price(value)}
+    />
+    <p id="forecast">
+      if @refusal is some(refusal) {
+        {refusal.reason}
+      } else {
+        "{@buyers} would buy it today. "
+        if @size <= rare_size {
+          "So rare a gown turns heads."
+        } else {
+          "Editions of up to {rare_size} turn more heads."
+        }
+      }
+    </p>
+    <button
+      disabled={@refusal is not none or not @has_size or not @has_price}
+      data-tip="{money(wand_fee)} for the wand, and {money(design.cost())} for each gown"
+    >
+      "Announce {@size.with_noun("gown", "gowns")} for {money(@plan.cost())}"
+    </button>
+  </form>
+}

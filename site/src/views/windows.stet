@@ -1,0 +1,73 @@
+// What's on sale, in the player's window and in her rivals'.
+import icons { Icon }
+import ../rules/game { window_size }
+import ../rules/register { Edition, Maker }
+import ../season
+import ./dial { Dial }
+import ./look_button { LookButton }
+import ./words { money }
+
+pub view Windows() {
+  live ours = season.game.register.window(:house)
+
+  <section class="panel" aria-label="Shop windows" tabindex="-1">
+    <header><h2>"Your window"</h2><small>"{@ours.size} of {window_size} looks"</small></header>
+    if @ours.is_empty() {
+      <p class="bare">"Nothing is on sale. Announce an edition from the atelier."</p>
+    }
+    for id in @ours {
+      edition = season.game.register.editions.get(id) else continue
+      <Offer id={id} edition={edition}/>
+    }
+    for maker in [Maker.couturier, Maker.copyist] { <Rival maker={maker}/> }
+  </section>
+}
+
+view Offer(id: Int, edition: Edition) {
+  live look = edition.design.look
+  live means = season.game.society.means_of_admirers(@look)
+
+  <article class="offer">
+    <header>
+      <LookButton look={@look}/>
+      <small class="stock">"{edition.left()} of {edition.size} left"</small>
+      <button
+        class="ghost icon small"
+        aria-label="Withdraw {@look.label()}"
+        data-tip="Withdraw it, and pour the rest away"
+        on.click={season.play(:withdraw(id))}
+      >
+        <Icon name={icons.x}/>
+      </button>
+    </header>
+    <Dial
+      label="Price £"
+      name="Price of {@look.label()}"
+      number={edition.price}
+      usual={200}
+      most={999}
+      on.turn={if value is some(price) { season.play(:reprice(id, price)) }}
+    />
+    <p class="demand">
+      "{@means.size} crave it · {@means.count(most => most >= edition.price)} can pay {money(edition.price)} · "
+      <b>"{season.orders.count((_, ordered) => ordered == id)} will buy"</b>
+    </p>
+  </article>
+}
+
+view Rival(maker: Maker) {
+  live window = season.game.register.window(maker)
+
+  if not @window.is_empty() {
+    <div class="rival">
+      <small>"At {maker.label}"</small>
+      for id in @window {
+        edition = season.game.register.editions.get(id) else continue
+        <p>
+          <LookButton look={edition.design.look}/>
+          <span>"{money(edition.price)} · {edition.left()} left"</span>
+        </p>
+      }
+    </div>
+  }
+}
