@@ -46,3 +46,6 @@ button.primary:not(:disabled):hover { filter: brightness(1.08) }
 .facts { display: flex; justify-content: space-between; gap: 0.75rem; margin: 0 }
 .facts dt { font-size: 0.72rem; font-weight: 400; color: var(--muted-foreground) }
 .facts dd { margin: 0; font: 1.15rem var(--font-heading); color: var(--foreground); white-space: nowrap }
+
+input[role=combobox] { min-height: 1.75rem; padding-block: 0; font-size: 0.85rem }
+.floating-panel.people { min-width: 18rem; max-height: 17rem }

@@ -1,7 +1,11 @@
 import widgets/dialog
+import widgets/toasts
 import widgets/tooltips
+import ./desk
+import ./season
 import ./views/atelier { Atelier }
 import ./views/ballroom { Ballroom }
+import ./views/calling_card { CallingCard }
 import ./views/masthead { Masthead }
 import ./views/windows { Windows }
 
@@ -11,9 +15,13 @@ view Page() {
     <main>
       <div class="workroom"><Atelier/></div>
       <div class="stage"><section class="panel" aria-label="Society"><Ballroom/></section></div>
-      <div class="street"><Windows/></div>
+      <div class="street">
+        if desk.visited is some(id) { <CallingCard person={season.game.society.people[id]}/> }
+        <Windows/>
+      </div>
     </main>
     <dialog.ConfirmDialog/>
+    <toasts.ToastList/>
     <tooltips.Tooltips/>
   </div>
 }

@@ -1,4 +1,5 @@
 // What the player is working on and looking at. None of it is saved.
+import ./rules/city { PersonId }
 import ./rules/looks { Look }
 
 // The look on the atelier's model.
@@ -14,3 +15,8 @@ pub fn study(chosen: Look) {
 }
 
 pub fn show_every_craze() { @is_tracing = false }
+
+// The person whose calling card is open.
+pub var visited: PersonId? = none
+
+pub fn visit(person: PersonId?) { @visited = person }

@@ -1,6 +1,6 @@
 // The two hundred, with what they wore and what they feel.
 import browser
-import ./bubble { hue_of }
+import ./bubble { Bubble, hue_of }
 import ./pen { Pen }
 import ./scene { Feeling, Figure }
 import ./seating { Spot, back_to_front, spots }
@@ -25,11 +25,17 @@ pub fn paint_crowd(pen: Pen, figures: [Figure], seconds: F64) {
     opacity = if figure.feeling?.mood == :disdains { 0.3 } else { 1.0 }
     stamp(pen, :woman(id % complexions.size), swayed, opacity: opacity)
     if figure.wears is some(look) { stamp(pen, :gown(look), swayed, opacity: opacity) }
+    if figure.is_gift { paint_wrapping(pen, swayed, seconds) }
   }
 
   for id, figure in figures {
     if figure.feeling is some(feeling) { paint_feeling(pen, feeling, spots[id]) }
   }
+}
+
+fn paint_wrapping(pen: Pen, spot: Spot, seconds: F64) {
+  Bubble.round(spot.middle().x, spot.middle().y, spot.stature * 0.6)
+    .paint(pen, 47.0, seconds: seconds, body: -0.12)
 }
 
 // The sign floats over her raised hand.

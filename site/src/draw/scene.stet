@@ -6,14 +6,21 @@ import ../rules/society { Mood }
 
 pub data Feeling { look: Look, mood: Mood }
 
-pub data Figure { wears: Look?, feeling: Feeling? }
+pub data Figure { wears: Look?, is_gift: Bool = false, feeling: Feeling? }
 
 // Shows what everyone feels about the `traced` look, or else about her own favourite.
 pub fn figures_of(game: Game, traced: Look?) -> List<Figure> {
   List.filled_by(population, id => Figure {
-    wears: game.society.last_ball.worn_by(id),
+    wears: newest_gown_of(game, id),
+    is_gift: game.register.gowns.has(id),
     feeling: feeling_of(game, id, traced),
   })
+}
+
+// That's her gift for the next ball if she has one, and otherwise what she wore to the last.
+fn newest_gown_of(game: Game, id: PersonId) -> Look? {
+  gift = game.register.gowns.get(id) else return game.society.last_ball.worn_by(id)
+  game.register.editions[gift.edition].design.look
 }
 
 fn feeling_of(game: Game, id: PersonId, traced: Look?) -> Feeling? {

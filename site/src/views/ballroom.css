@@ -1,6 +1,9 @@
 .toolbar { display: flex; flex-wrap: wrap; align-items: center; justify-content: space-between; gap: 0.3rem 0.6rem }
 
-#legend { display: flex; flex-wrap: wrap; gap: 0 0.7rem; font-size: 0.78rem; color: var(--muted-foreground) }
+.finder { flex: 0 1 12rem }
+.pointing { cursor: pointer }
+
+#legend { display: flex; justify-content: center; flex-wrap: wrap; gap: 0 0.7rem; font-size: 0.78rem; color: var(--muted-foreground) }
 #legend b { color: #fff3cf }
 
 .hall { position: relative; container-type: inline-size; overflow: hidden; border-radius: 10px }

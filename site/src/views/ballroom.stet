@@ -5,17 +5,28 @@ import ../desk
 import ../draw/bubble { hue_of }
 import ../draw/crowd { paint_crowd }
 import ../draw/hall { paint_hall }
-import ../draw/pen { Pen, animate }
+import ../draw/pen { Pen, Point, animate }
 import ../draw/scene { figures_of }
 import ../draw/seating
+import ../draw/ties { paint_ties }
+import ../rules/city { PersonId }
 import ../rules/looks { Look }
 import ../season
+import ./person_picker { PersonPicker }
 
+var hovered: PersonId? = none
 live figures = figures_of(season.game, desk.traced)
 
 fn paint(pen: Pen, seconds: F64) {
   paint_hall(pen, seconds)
   paint_crowd(pen, @figures, seconds)
+  id = @hovered else desk.visited else return
+  paint_ties(pen, season.game.society.people[id], season.game.society.people, seconds)
+}
+
+fn person_under(event: PointerEvent) -> PersonId? {
+  scale = seating.width / event.width
+  seating.person_at(Point { x: event.x * scale, y: event.y * scale })
 }
 
 pub view Ballroom() {
@@ -28,13 +39,14 @@ pub view Ballroom() {
         "Only {desk.look.label()}"
       </button>
     </div>
-    <p id="legend">
-      if desk.traced is some(look) {
-        <Tally look={look}/>
-      } else {
-        "♥ is the sheen she craves most. Her gown is from the last ball."
-      }
-    </p>
+    <div class="finder">
+      <PersonPicker
+        label="Call on someone"
+        prompt="Call on someone…"
+        among={season.game.society.people.map(person => person.id)}
+        on.pick={desk.visit(value)}
+      />
+    </div>
   </div>
   <div class="hall">
     <Zoomable label="The ballroom">
@@ -44,6 +56,10 @@ pub view Ballroom() {
         aria-label="Two hundred people, with a tier for each rank"
         width="900"
         height="570"
+        class.pointing={@hovered is not none}
+        on.pointermove={@hovered = person_under(event)}
+        on.pointerleave={@hovered = none}
+        on.click={desk.visit(person_under(event))}
         on.mount={
           await animate(
             element,
@@ -55,6 +71,13 @@ pub view Ballroom() {
       ></canvas>
     </Zoomable>
   </div>
+  <p id="legend">
+    if desk.traced is some(look) {
+      <Tally look={look}/>
+    } else {
+      "A heart shows the sheen she craves most. Gowns are from the last ball, or are tonight's gifts if they're in a gold bubble."
+    }
+  </p>
 }
 
 view Tally(look: Look) {

@@ -5,5 +5,5 @@ small, .demand, .rival span { font-size: 0.75rem; color: var(--muted-foreground)
 
 .offer { padding: 0.25rem 0.5rem 0.4rem; border-radius: 10px; background: #272046 }
 .stock { margin-left: auto; white-space: nowrap }
-.demand { margin-top: 0.2rem }
+.demand { margin: 0.2rem 0 }
 .demand b { color: var(--gold); white-space: nowrap }

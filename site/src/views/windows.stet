@@ -1,17 +1,25 @@
 // What's on sale, in the player's window and in her rivals'.
 import icons { Icon }
+import widgets/toasts
+import ../rules/city { PersonId }
 import ../rules/game { window_size }
 import ../rules/register { Edition, Maker }
 import ../season
 import ./dial { Dial }
 import ./look_button { LookButton }
+import ./person_picker { PersonPicker }
 import ./words { money }
 
 pub view Windows() {
   live ours = season.game.register.window(:house)
 
   <section class="panel" aria-label="Shop windows" tabindex="-1">
-    <header><h2>"Your window"</h2><small>"{@ours.size} of {window_size} looks"</small></header>
+    <header>
+      <h2>"Your window"</h2>
+      <small id="allowance">
+        "{@ours.size} of {window_size} looks · {season.game.gifts_left.with_noun("gift", "gifts")} left"
+      </small>
+    </header>
     if @ours.is_empty() {
       <p class="bare">"Nothing is on sale. Announce an edition from the atelier."</p>
     }
@@ -26,6 +34,16 @@ pub view Windows() {
 view Offer(id: Int, edition: Edition) {
   live look = edition.design.look
   live means = season.game.society.means_of_admirers(@look)
+  live muses = season.game.society.muses_for(@look)
+    .filter(muse => season.game.refusal(:give(id, muse)) is none)
+
+  fn give_to(muse: PersonId) {
+    toasts.show(
+      "{season.game.society.people[muse].name} will wear your {@look.label()} tonight.",
+      duration: 3s,
+    )
+    season.play(:give(id, muse))
+  }
 
   <article class="offer">
     <header>
@@ -52,6 +70,14 @@ view Offer(id: Int, edition: Edition) {
       "{@means.size} crave it · {@means.count(most => most >= edition.price)} can pay {money(edition.price)} · "
       <b>"{season.orders.count((_, ordered) => ordered == id)} will buy"</b>
     </p>
+    if season.game.gifts_left > 0 and not season.game.is_over() {
+      <PersonPicker
+        label="Give away one {@look.label()}"
+        prompt="Give one to…"
+        among={@muses}
+        on.pick={give_to(value)}
+      />
+    }
   </article>
 }
 

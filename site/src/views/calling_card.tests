@@ -1,0 +1,80 @@
+import test_tabs { BrowserTab, css }
+import ../draw/seating { spots }
+import ../helpers { game_after, launch, open_season, text_of }
+import ../rules/moves { Move }
+
+with test_tabs
+
+fn click_person(tab: BrowserTab, id: Int) {
+  scale = tab.bounding_box(css("#ballroom")).width / 900.0
+  tab.point_at(css("#ballroom"), spots[id].middle().x * scale, spots[id].middle().y * scale)
+  tab.pointer_down()
+  tab.pointer_up()
+}
+
+fn pick(tab: BrowserTab, field: Str, name: Str) {
+  tab.type(field, name)
+  tab.press("enter")
+}
+
+test "clicking someone opens her card, where she can be given one gown" {
+  tab = open_season(launch()[..1])
+  click_person(tab, 48)
+  expect text_of(tab, "#card h2") == "Lady Delphine Gossamer"
+  admirers = game_after([]).society.people.count(person => person.idols.has(48))
+  expect text_of(tab, "#card dd") == "Gentry | £62 | {admirers}"
+  tab.click("Give her the Rose Bell")
+  expect text_of(tab, ".gift") == "She has been given Rose Bell no. 1 of 20."
+  expect not tab.is_visible("Give her the Rose Bell")
+  expect text_of(tab, "#allowance") == "1 of 3 looks · 2 gifts left"
+  expect text_of(tab, ".stock") == "19 of 20 left"
+}
+
+test "the right person is found when the ballroom is zoomed in" {
+  tab = open_season([])
+  tab.click("Zoom in")
+  test_tabs.wait(1s)
+  click_person(tab, 48)
+  expect text_of(tab, "#card h2") == "Lady Delphine Gossamer"
+}
+
+test "a countess turns down a plain gown" {
+  tab = open_season(launch()[..1])
+  pick(tab, "Call on someone", "COUNTESS")
+  expect tab.is_disabled("Give her the Rose Bell") and tab.is_visible("She wouldn't be seen in it.")
+  tab.click("Put her card away")
+  expect tab.count(css("#card")) == 0
+}
+
+test "the window offers the most admired first, and stops after three gifts" {
+  tab = open_season(launch()[..1])
+  for name in ["Delphine Gossamer", "Sidonie Puffett", "Honoria Wisp"] {
+    pick(tab, "Give away one Rose Bell", "lady")
+    expect tab.is_visible("Lady {name} will wear your Rose Bell tonight.")
+  }
+
+  expect not tab.is_visible("Give away one Rose Bell")
+}
+
+test "her card tells what she wore and each gown that she saw" {
+  moves = launch() + [Move.open_ball]
+  tab = open_season(moves)
+  ball = game_after(moves).society.last_ball
+  for number, id in [48, 52, 59] {
+    click_person(tab, id)
+    outfit = ball.outfits[id] else panic("she was given a gown")
+    gown = "Rose Bell no. {number + 1} of 20"
+    expect text_of(tab, ".wore")
+      == if outfit.lifetime >= 8 {
+        "She wore {gown}."
+      } else {
+        "Her {gown} burst at {outfit.lifetime} o'clock."
+      }
+
+    lines = tab.texts(css("#card li"))
+    expect lines.size == max(ball.sightings[id].size, 1)
+    for at, sighting in ball.sightings[id] {
+      expect lines[at].starts_with("Saw {sighting.look.label()} on ")
+    }
+  }
+}
