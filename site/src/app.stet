@@ -3,6 +3,7 @@ import widgets/toasts
 import widgets/tooltips
 import ./desk
 import ./season
+import ./views/almanac { Almanac }
 import ./views/atelier { Atelier }
 import ./views/ballroom { Ballroom }
 import ./views/calling_card { CallingCard }
@@ -14,7 +15,9 @@ view Page() {
     <Masthead/>
     <main>
       <div class="workroom"><Atelier/></div>
-      <div class="stage"><section class="panel" aria-label="Society"><Ballroom/></section></div>
+      <div class="stage">
+        <section class="panel" aria-label="Society"><Ballroom/></section><Almanac/>
+      </div>
       <div class="street">
         if desk.visited is some(id) { <CallingCard person={season.game.society.people[id]}/> }
         <Windows/>

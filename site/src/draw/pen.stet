@@ -30,7 +30,7 @@ pub fn animate(canvas: HTMLCanvasElement, width: F64, height: F64, paint: fn(Pen
 pub fn prefers_stillness() -> Bool { Window.matches_media("(prefers-reduced-motion: reduce)") }
 
 // Clears the canvas, and gives it one pixel for each of the screen's.
-fn wipe(pen: Pen, width: F64, height: F64) {
+pub fn wipe(pen: Pen, width: F64, height: F64) {
   canvas = pen.canvas
   pixels =
     (canvas.get_bounding_client_rect().width * window.device_pixel_ratio).to_int_clamped(1, 2700)

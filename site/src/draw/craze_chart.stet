@@ -1,0 +1,114 @@
+// How many people craved each look, ball by ball.
+import browser
+import ../rules/game { balls_before_opening }
+import ../rules/looks { Look }
+import ../rules/trends { Craze }
+import ./bubble { hue_of }
+import ./pen { Pen, Point, faint, fill_circle, serif, stroke_line }
+
+pub const height = 190.0
+
+const left = 34.0
+const right = 30.0
+const top = 22.0
+const floor = 168.0
+
+// `most` is the count at the top of the chart.
+pub data Axes { width: F64, balls: Int, most: Int }
+
+pub fn Axes.fitting(width: F64, crazes: [Craze]) -> Axes {
+  greatest: read Craze? = crazes.first()
+  Axes {
+    width,
+    balls: max(greatest?.counts.size else 0, 10),
+    most: if (greatest?.peak() else 0) > 150 { 200 } else { 150 },
+  }
+}
+
+fn Axes.point(self, ball: Int, count: Int) -> Point {
+  Point {
+    x: left + (@width - left - right) * F64(ball) / F64(@balls - 1),
+    y: floor - (floor - top) * F64(count) / F64(@most),
+  }
+}
+
+pub fn paint(pen: Pen, axes: Axes, crazes: [Craze], traced: Look?) {
+  paint_axes(pen, axes)
+  for craze in crazes {
+    pen.global_alpha = if traced is none or traced == craze.look { 1.0 } else { 0.16 }
+    paint_wave(pen, axes, craze)
+  }
+
+  pen.global_alpha = 1
+  paint_names(pen, axes, crazes.filter(craze => traced is none or traced == craze.look))
+}
+
+fn paint_axes(pen: Pen, axes: Axes) {
+  pen.font = "11px sans-serif"
+  pen.fill_style = faint
+  pen.stroke_style = "rgb(255 255 255 / 0.08)"
+  pen.line_width = 1
+  pen.text_align = :right
+  for count in 0..=axes.most by 50 {
+    y = axes.point(0, count).y
+    stroke_line(pen, left, y, axes.width - right, y)
+    pen.fill_text("{count}", left - 6.0, y + 4.0)
+  }
+
+  pen.text_align = :center
+  pen.fill_text("before you", axes.point(2, 0).x, floor + 16.0)
+  step = if axes.point(1, 0).x - left < 18.0 { 3 } else { 1 }
+  for ball in balls_before_opening..axes.balls by step {
+    pen.fill_text("{ball - balls_before_opening + 1}", axes.point(ball, 0).x, floor + 16.0)
+  }
+}
+
+fn paint_wave(pen: Pen, axes: Axes, craze: Craze) {
+  hue = hue_of(craze.look.sheen)
+  start = max((craze.counts.find_where(count => count > 0) else 0) - 1, 0)
+  var last = axes.point(start, craze.counts[start])
+  pen.begin_path()
+  pen.move_to(last.x, last.y)
+  for ball in start + 1..craze.counts.size {
+    next = axes.point(ball, craze.counts[ball])
+    ease = (next.x - last.x) * 0.35
+    pen.bezier_curve_to(last.x + ease, last.y, next.x - ease, next.y, next.x, next.y)
+    last = next
+  }
+
+  pen.stroke_style = "hsl({hue} 95% 72%)"
+  pen.line_width = 1.5
+  pen.stroke()
+
+  pen.line_to(last.x, floor)
+  pen.line_to(axes.point(start, 0).x, floor)
+  wash = pen.create_linear_gradient(0, axes.point(0, craze.peak()).y, 0, floor)
+  wash.add_color_stop(0, "hsl({hue} 95% 62% / 0.5)")
+  wash.add_color_stop(1, "hsl({hue} 95% 62% / 0.02)")
+  pen.fill_style = wash
+  pen.fill()
+  pen.fill_style = "hsl({hue} 95% 72%)"
+  fill_circle(pen, last.x, last.y, 3.5)
+}
+
+// Each name goes over its craze's peak, unless a greater craze's name is in the way.
+fn paint_names(pen: Pen, axes: Axes, crazes: [Craze]) {
+  pen.font = "italic 13px {serif}"
+  pen.text_align = :center
+  pen.stroke_style = "#1c1735"
+  pen.line_width = 3
+  pen.line_join = :round
+  var taken = List<Point>()
+  for craze in crazes[..min(crazes.size, 8)] {
+    peak = axes.point(craze.counts.find(craze.peak()) else 0, craze.peak())
+    at = Point { x: min(peak.x, axes.width - 50.0), y: peak.y - 8.0 }
+    if taken.any(other => (other.x - at.x).abs() < 95.0 and (other.y - at.y).abs() < 14.0) {
+      continue
+    }
+
+    taken.push(at)
+    pen.fill_style = "hsl({hue_of(craze.look.sheen)} 95% 82%)"
+    pen.stroke_text(craze.look.label(), at.x, at.y)
+    pen.fill_text(craze.look.label(), at.x, at.y)
+  }
+}

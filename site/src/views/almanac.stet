@@ -1,0 +1,167 @@
+// The records under the ballroom: a chart of crazes, a table of looks and the house's ledger.
+import browser
+import fields
+import extra/data_table { column }
+import widgets/tabs
+import ../desk
+import ../draw/craze_chart { Axes }
+import ../draw/pen { wipe }
+import ../rules/accounts { rent }
+import ../rules/looks { all_looks }
+import ../rules/trends { Craze, crazes_in }
+import ../season
+import ./look_button { LookButton }
+import ./words { money }
+
+table Leaf | label: Str {
+  crazes   | "Crazes"
+  looks    | "Looks"
+  ledger   | "Ledger"
+}
+
+live crazes = crazes_in(season.game.history)
+
+pub view Almanac() {
+  var leaf = Leaf.crazes
+
+  <section class="panel" aria-label="Almanac">
+    <tabs.Tabs
+      id="almanac"
+      aria-label="Almanac"
+      items={Leaf.all}
+      selected={@leaf}
+      on.select={@leaf = value}
+    >
+      view label(tab) { {tab.label} }
+    </tabs.Tabs>
+    <tabs.Panel id="almanac" class="leaf">
+      match @leaf {
+        :crazes => <CrazeChart/>
+        :looks => <Looks/>
+        :ledger => <Ledger/>
+      }
+    </tabs.Panel>
+  </section>
+}
+
+view CrazeChart() {
+  var width = 0.0
+
+  fn follow_width(canvas: HTMLCanvasElement) {
+    ResizeObserver(_ => @width = canvas.get_bounding_client_rect().width).observe(canvas)
+  }
+
+  task paint {
+    run while @width > 0.0
+    restart on @width, @crazes, desk.traced
+
+    pen = document.element("canvas#crazes").get_context("2d") else return
+    wipe(pen, @width, craze_chart.height)
+    craze_chart.paint(pen, Axes.fitting(@width, @crazes), @crazes, desk.traced)
+  }
+
+  <p class="caption">"How many craved each look, ball by ball"</p>
+  <canvas
+    id="crazes"
+    role="img"
+    aria-label="A chart of crazes. The Looks tab has their figures."
+    style.height="{craze_chart.height}px"
+    on.mount={follow_width(element)}
+  ></canvas>
+}
+
+data LookRow {
+  index: Int,
+  name: Text,
+  craving: Int,
+  change: Int,
+  worth: Int,
+  dropped: Int,
+  nostalgic: Int,
+}
+
+LookRow is fields.Fields
+
+fn look_row(craze: Craze) -> LookRow {
+  society = season.game.society
+  LookRow {
+    index: craze.look.index(),
+    name: craze.look.label(),
+    craving: craze.now(),
+    change: craze.change(),
+    worth: society.means_of_admirers(craze.look).sum(),
+    dropped: society.count(craze.look, :dropped),
+    nostalgic: society.count(craze.look, :nostalgic),
+  }
+}
+
+view Looks() {
+  live rows = @crazes.map(craze => look_row(craze))
+  live columns = [
+    column("name", "Look", width: 175),
+    column("craving", "Crave it", numeric: true),
+    column("change", "Change", numeric: true),
+    column("worth", "Their means", numeric: true),
+    column("dropped", "Off it", numeric: true),
+    column("nostalgic", "Nostalgic", numeric: true),
+  ]
+  live table =
+    data_table.table(@rows, row => row.name, @columns, default_sort: "-worth", is_paged: false)
+
+  <data_table.Table table={@table} label="Looks that have been craved" cards={false} class="sheet">
+    view cell(row, field) {
+      match field {
+        "name" => <LookButton look={all_looks[row.index]}/>
+        "worth" => "{money(row.worth)}"
+        "change" if row.change > 0 => "+{row.change}"
+        else => "{@table.cell_text(row, field)}"
+      }
+    }
+  </data_table.Table>
+}
+
+data LedgerRow { ball: Int, sold: Int, burst: Int, takings: Int, refunds: Int, net: Int }
+LedgerRow is fields.Fields
+
+fn ledger_row(index: Int) -> LedgerRow {
+  night = season.game.ledger[index]
+  LedgerRow {
+    ball: index + 1,
+    sold: night.sold,
+    burst: night.burst,
+    takings: night.takings,
+    refunds: night.refunds,
+    net: night.net(),
+  }
+}
+
+view Ledger() {
+  live rows = List.filled_by(season.game.ledger.size, index => ledger_row(index))
+  live columns = [
+    column("ball", "Ball"),
+    column("sold", "Sold", numeric: true),
+    column("burst", "Burst", numeric: true),
+    column("takings", "Takings", numeric: true),
+    column("refunds", "Refunds", numeric: true),
+    column("net", "After {money(rent)} rent", numeric: true),
+  ]
+  live table =
+    data_table.table(@rows, row => "{row.ball}", @columns, default_sort: "-ball", is_paged: false)
+
+  <data_table.Table
+    table={@table}
+    label="Each ball's accounts"
+    empty="You haven't been to a ball yet."
+    cards={false}
+    class="sheet"
+  >
+    view cell(row, field) {
+      match field {
+        "takings" => "{money(row.takings)}"
+        "refunds" => "{money(row.refunds)}"
+        "net" => "{money(row.net)}"
+        else => "{@table.cell_text(row, field)}"
+      }
+    }
+  </data_table.Table>
+}
