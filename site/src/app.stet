@@ -14,11 +14,11 @@ view Page() {
   <div class="house dark">
     <Masthead/>
     <main>
-      <div class="workroom"><Atelier/></div>
+      <div class="workroom" inert={season.is_at_ball}><Atelier/></div>
       <div class="stage">
         <section class="panel" aria-label="Society"><Ballroom/></section><Almanac/>
       </div>
-      <div class="street">
+      <div class="street" inert={season.is_at_ball}>
         if desk.visited is some(id) { <CallingCard person={season.game.society.people[id]}/> }
         <Windows/>
       </div>

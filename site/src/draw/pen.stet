@@ -13,6 +13,10 @@ const least_frame_ms = 28.0
 
 pub data Point { x: F64, y: F64 }
 
+pub fn Point.toward(self, to: Point, part: F64) -> Point {
+  Point { x: @x + (to.x - @x) * part, y: @y + (to.y - @y) * part }
+}
+
 // Paints a canvas afresh on each frame, in units of which `width` go across it. `paint` is given
 // the time in seconds, which stands still for someone who has asked for less motion.
 pub fn animate(canvas: HTMLCanvasElement, width: F64, height: F64, paint: fn(Pen, F64)) {

@@ -1,6 +1,6 @@
 // A season. It follows from a seed and the player's moves, with no other source of chance.
 import random { Rng }
-import ./accounts { Accounts }
+import ./accounts { Accounts, refund_for, rent }
 import ./ball { Ball }
 import ./city { PersonId }
 import ./looks { all_looks }
@@ -146,4 +146,17 @@ pub fn Game.first_day_sales(self, plan: Plan) -> Int {
   id = register.announce(:house, plan.design, plan.size, plan.price)
   market.open_shops(edit register, @society.people, @society.tastes)
   register.editions[id].owners.size
+}
+
+// Whether the rent would go unpaid if every gown that can burst did.
+pub fn Game.risks_ruin(self) -> Bool {
+  var least = @cash
+  for _, id in @orders() {
+    edition = @register.editions[id]
+    if edition.maker != :house { continue }
+    least += edition.price
+    if edition.design.survival_percent() < 100 { least -= refund_for(edition.price) }
+  }
+
+  least < rent
 }

@@ -4,7 +4,9 @@
 .pointing { cursor: pointer }
 
 #legend { display: flex; justify-content: center; flex-wrap: wrap; gap: 0 0.7rem; font-size: 0.78rem; color: var(--muted-foreground) }
+#legend em { font: italic 1.05rem / 1.17rem var(--font-heading); color: var(--gold) }
 #legend b { color: #fff3cf }
 
 .hall { position: relative; container-type: inline-size; overflow: hidden; border-radius: 10px }
 .hall canvas { width: 100cqw; aspect-ratio: 900 / 570 }
+.skip { position: absolute; top: 0.6rem; right: 0.6rem }

@@ -5,8 +5,9 @@ import ../desk
 import ../draw/bubble { hue_of }
 import ../draw/crowd { paint_crowd }
 import ../draw/hall { paint_hall }
+import ../draw/pageant { act_at, figures_at, paint_pageant }
 import ../draw/pen { Pen, Point, animate }
-import ../draw/scene { figures_of }
+import ../draw/scene { Figure, figures_of }
 import ../draw/seating
 import ../draw/ties { paint_ties }
 import ../rules/city { PersonId }
@@ -17,8 +18,20 @@ import ./person_picker { PersonPicker }
 var hovered: PersonId? = none
 live figures = figures_of(season.game, desk.traced)
 
+live figures_after: List<Figure> = if season.outcome is some(after) {
+  figures_of(after, desk.traced)
+} else {
+  []
+}
+
 fn paint(pen: Pen, seconds: F64) {
   paint_hall(pen, seconds)
+  if season.outcome is some(after) {
+    ball = after.society.last_ball
+    paint_crowd(pen, figures_at(ball, @figures, @figures_after, season.seconds_into_ball), seconds)
+    return paint_pageant(pen, ball, season.seconds_into_ball)
+  }
+
   paint_crowd(pen, @figures, seconds)
   id = @hovered else desk.visited else return
   paint_ties(pen, season.game.society.people[id], season.game.society.people, seconds)
@@ -48,7 +61,7 @@ pub view Ballroom() {
       />
     </div>
   </div>
-  <div class="hall">
+  <div class="hall" id="hall">
     <Zoomable label="The ballroom">
       <canvas
         id="ballroom"
@@ -70,9 +83,14 @@ pub view Ballroom() {
         }
       ></canvas>
     </Zoomable>
+    if season.is_at_ball {
+      <button class="skip small" autofocus on.click={season.end_ball()}>"Skip to morning"</button>
+    }
   </div>
   <p id="legend">
-    if desk.traced is some(look) {
+    if season.is_at_ball {
+      <em>{act_at(season.seconds_into_ball).caption}</em>
+    } else if desk.traced is some(look) {
       <Tally look={look}/>
     } else {
       "A heart shows the sheen she craves most. Gowns are from the last ball, or are tonight's gifts if they're in a gold bubble."

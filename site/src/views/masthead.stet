@@ -33,10 +33,34 @@ pub view Masthead() {
         <Icon name={icons.refresh_cw}/>
       </button>
     </div>
-    <button class="primary" disabled={season.game.is_over()} on.click={season.play(:open_ball)}>
+    <button
+      class="primary"
+      disabled={season.is_at_ball or season.game.is_over()}
+      on.click={await open_ball(event)}
+    >
       "Open the ball"
     </button>
   </header>
+}
+
+fn open_ball(event: PointerEvent) {
+  // A ball can't be undone, so a double click mustn't open the next one too.
+  if event.click_count > 1 { return }
+  if season.game.risks_ruin() {
+    detail =
+      "Today's sales may not cover the {money(rent)} rent. If they don't, the house will close."
+    if not await dialog.confirm(
+      "Risk ruin?",
+      detail: detail,
+      accept: "Risk it",
+      is_destructive: true,
+    ) {
+      return
+    }
+  }
+
+  season.play(:open_ball)
+  Window.scroll_into_view("hall")
 }
 
 fn offer_new_season() {

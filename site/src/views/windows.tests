@@ -40,6 +40,7 @@ test "the window's forecast follows the price, and the ball bears it out" {
 
   // That's £420, plus 17 sales at £30, less 8 refunds of £15 and the rent.
   tab.click("Open the ball")
+  tab.click("Skip to morning")
   expect text_of(tab, "#purse") == "£750" and text_of(tab, ".stock") == ""
 }
 
