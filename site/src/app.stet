@@ -7,6 +7,7 @@ import ./views/almanac { Almanac }
 import ./views/atelier { Atelier }
 import ./views/ballroom { Ballroom }
 import ./views/calling_card { CallingCard }
+import ./views/gazette { Advice, Gazette }
 import ./views/masthead { Masthead }
 import ./views/windows { Windows }
 
@@ -19,8 +20,13 @@ view Page() {
         <section class="panel" aria-label="Society"><Ballroom/></section><Almanac/>
       </div>
       <div class="street" inert={season.is_at_ball}>
-        if desk.visited is some(id) { <CallingCard person={season.game.society.people[id]}/> }
+        if desk.visited is some(id) {
+          <CallingCard person={season.game.society.people[id]}/>
+        } else if not season.game.is_over() {
+          <Advice/>
+        }
         <Windows/>
+        <Gazette/>
       </div>
     </main>
     <dialog.ConfirmDialog/>

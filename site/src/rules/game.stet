@@ -3,7 +3,7 @@ import random { Rng }
 import ./accounts { Accounts, refund_for, rent }
 import ./ball { Ball }
 import ./city { PersonId }
-import ./looks { all_looks }
+import ./looks { Look, all_looks }
 import ./market
 import ./moves { Move, Plan, Refusal }
 import ./register { Register, keeps_promises }
@@ -47,6 +47,10 @@ pub fn Game.is_ruined(self) -> Bool { @cash < 0 }
 pub fn Game.is_over(self) -> Bool { @is_ruined() or @ledger.size >= season_length }
 
 pub fn Game.knows(self, recipe: Recipe) -> Bool { recipe.price() == 0 or @bought.has(recipe) }
+
+pub fn Game.can_make(self, look: Look) -> Bool {
+  @knows(:shape(look.shape)) and @knows(:sheen(look.sheen))
+}
 
 // Why a move can't be made now, or none if it can.
 pub fn Game.refusal(self, move: Move) -> Refusal? {

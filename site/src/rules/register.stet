@@ -1,6 +1,7 @@
 // The city's register of editions, and of who owns each numbered gown. Every gown of every house
 // is made by `Register.issue`, and no other file can write to a register.
 import ./city { PersonId }
+import ./looks { Look }
 import ./soap { Design }
 
 pub table Maker | label: Str {
@@ -72,6 +73,11 @@ pub fn Register.window(self, maker: Maker) -> List<Int> {
   }
 
   ids
+}
+
+// Whether any house has a look on sale.
+pub fn Register.is_offering(self, look: Look) -> Bool {
+  @editions.any(edition => edition.is_on_sale() and edition.design.look == look)
 }
 
 // Returns the new edition's id.

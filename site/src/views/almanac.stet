@@ -11,7 +11,7 @@ import ../rules/looks { all_looks }
 import ../rules/trends { Craze, crazes_in }
 import ../season
 import ./look_button { LookButton }
-import ./words { money }
+import ../rules/words { money }
 
 table Leaf | label: Str {
   crazes   | "Crazes"

@@ -4,7 +4,7 @@ import ../rules/register { EditionSize, Price, rare_size }
 import ../rules/soap { Design }
 import ../season
 import ./dial { Dial }
-import ./words { money }
+import ../rules/words { money }
 
 pub view Announcement(design: Design) {
   var size: EditionSize = 20

@@ -10,7 +10,7 @@ import ../rules/looks { Look, Shape, Sheen }
 import ../rules/soap { Design, Recipe, Soap }
 import ../season
 import ./announcement { Announcement }
-import ./words { money }
+import ../rules/words { money }
 
 pub view Atelier() {
   var soap = Soap.suds

@@ -5,7 +5,7 @@ import ../rules/city { Person, Regard, admirers_of }
 import ../rules/register { Gown }
 import ../season
 import ./look_button { LookButton }
-import ./words { money }
+import ../rules/words { money }
 
 pub view CallingCard(person: Person) {
   live cravings = season.game.society.cravings(person.id)

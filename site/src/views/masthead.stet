@@ -4,7 +4,7 @@ import widgets/dialog
 import ../rules/accounts { rent }
 import ../rules/game { season_length }
 import ../season
-import ./words { money }
+import ../rules/words { money }
 
 pub view Masthead() {
   <header>

@@ -8,7 +8,7 @@ import ../season
 import ./dial { Dial }
 import ./look_button { LookButton }
 import ./person_picker { PersonPicker }
-import ./words { money }
+import ../rules/words { money }
 
 pub view Windows() {
   live ours = season.game.register.window(:house)

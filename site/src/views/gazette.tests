@@ -1,0 +1,34 @@
+import test_tabs
+import ../helpers { launch, open_season, text_of }
+import ../rules/moves { Move }
+
+with test_tabs
+
+test "following the forewoman's advice starts a craze" {
+  tab = open_season([])
+  expect text_of(tab, "#advice").starts_with("Begin in the atelier.")
+  tab.click("Announce 20 gowns for £120")
+  for _ in 0..3 {
+    expect text_of(tab, "#advice").contains("Give gowns")
+    tab.type("Give away one Rose Bell", "lady")
+    tab.press("enter")
+  }
+
+  expect text_of(tab, "#advice").starts_with("Now open the ball")
+  tab.click("Open the ball")
+  tab.click("Skip to morning")
+  expect text_of(tab, ".gazette h3") == "The Gilt Tulip is dead | Who was that in the Rose Bell?"
+  expect tab.is_visible("Worn by 2, and now craved by 30, up from 0.")
+  expect text_of(tab, "#trade") == "You sold nothing. 1 of your gowns burst unseen."
+
+  tab.type("Price of Rose Bell", "900")
+  expect text_of(tab, "#advice").ends_with("Try a lower price.")
+  tab.click("Withdraw Rose Bell")
+  expect text_of(tab, "#advice") == "30 people crave the Rose Bell, and nobody is selling it."
+}
+
+test "the paper reports the house's trade" {
+  tab = open_season(launch() + [Move.open_ball, Move.open_ball])
+  expect text_of(tab, "#trade")
+    == "You sold 17 for £510. 8 of your gowns burst unseen, costing £120 in refunds."
+}
