@@ -7,6 +7,7 @@ import ./views/almanac { Almanac }
 import ./views/atelier { Atelier }
 import ./views/ballroom { Ballroom }
 import ./views/calling_card { CallingCard }
+import ./views/finale { Finale }
 import ./views/gazette { Advice, Gazette }
 import ./views/masthead { Masthead }
 import ./views/windows { Windows }
@@ -15,11 +16,12 @@ view Page() {
   <div class="house dark">
     <Masthead/>
     <main>
-      <div class="workroom" inert={season.is_at_ball}><Atelier/></div>
+      <div class="workroom" inert={season.is_at_ball}><Atelier key={season.seed}/></div>
       <div class="stage">
         <section class="panel" aria-label="Society"><Ballroom/></section><Almanac/>
       </div>
       <div class="street" inert={season.is_at_ball}>
+        if season.game.is_over() { <Finale/> }
         if desk.visited is some(id) {
           <CallingCard person={season.game.society.people[id]}/>
         } else if not season.game.is_over() {

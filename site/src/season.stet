@@ -19,6 +19,7 @@ pub var outcome: Game? = none
 pub var seconds_into_ball = 0.0
 pub live is_at_ball = @outcome is not none
 
+pub live seed = @diary.seed
 pub live orders = @game.orders()
 pub live can_undo = @diary.can_undo()
 

@@ -1,5 +1,5 @@
 .fitting { position: relative; margin: -0.8rem -0.8rem 0 }
-.fitting canvas { aspect-ratio: 280 / 190; border-radius: 13px 13px 0 0 }
+.fitting :global(canvas) { border-radius: 13px 13px 0 0 }
 .fitting h2 { position: absolute; inset: 0.7rem auto auto 0.8rem; width: min-content; font-style: italic; line-height: 1.05 }
 
 fieldset { display: grid; grid-template-columns: repeat(3, 1fr); gap: 4px; margin: 0; padding: 0; border: 0 }

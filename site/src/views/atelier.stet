@@ -1,15 +1,13 @@
 // Where a gown is designed, and its recipes are bought.
-import browser
 import icons { Icon }
 import ../desk
 import ../draw/bubble { hue_of }
-import ../draw/fitting
-import ../draw/pen { animate }
 import ../rules/city { grandest_rank_for }
 import ../rules/looks { Look, Shape, Sheen }
 import ../rules/soap { Design, Recipe, Soap }
 import ../season
 import ./announcement { Announcement }
+import ./model { Model }
 import ../rules/words { money }
 
 pub view Atelier() {
@@ -19,20 +17,7 @@ pub view Atelier() {
 
   <section class="panel" id="atelier" aria-label="Atelier">
     <div class="fitting">
-      <canvas
-        role="img"
-        aria-label="A model in {desk.look.label()}"
-        width="280"
-        height="190"
-        on.mount={
-          await animate(
-            element,
-            fitting.width,
-            fitting.height,
-            (pen, seconds) => fitting.paint(pen, desk.look, seconds),
-          )
-        }
-      ></canvas>
+      <Model look={desk.look}/>
       <h2>{desk.look.label()}</h2>
     </div>
     <fieldset>

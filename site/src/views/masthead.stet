@@ -4,9 +4,12 @@ import widgets/dialog
 import ../rules/accounts { rent }
 import ../rules/game { season_length }
 import ../season
+import ./help { Help }
 import ../rules/words { money }
 
 pub view Masthead() {
+  var shows_help = false
+
   <header>
     <h1>"The House " <i>"of"</i> " Bubbles"</h1>
     <dl class="facts">
@@ -15,6 +18,14 @@ pub view Masthead() {
       <div><dt>"Purse"</dt><dd id="purse">{money(season.game.cash)}</dd></div>
     </dl>
     <div class="tools">
+      <button
+        class="ghost icon"
+        aria-label="How to play"
+        data-tip="How to play"
+        on.click={@shows_help = true}
+      >
+        <Icon name={icons.book_open}/>
+      </button>
       <button
         class="ghost icon"
         aria-label="Undo"
@@ -41,6 +52,7 @@ pub view Masthead() {
       "Open the ball"
     </button>
   </header>
+  if @shows_help { <Help on.close={@shows_help = false}/> }
 }
 
 fn open_ball(event: PointerEvent) {

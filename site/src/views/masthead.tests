@@ -49,3 +49,11 @@ test "the player is warned before a ball that could ruin her" {
   tab.click("Cancel")
   expect text_of(tab, "#balls") == "10" and tab.is_visible("Open the ball")
 }
+
+test "the help opens and closes" {
+  tab = open_season([])
+  tab.click("How to play")
+  expect tab.is_visible("How to sell thin air")
+  tab.click("To the atelier")
+  expect not tab.is_visible("How to sell thin air")
+}

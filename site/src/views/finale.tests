@@ -1,0 +1,40 @@
+import test_tabs
+import ../helpers { open_season, text_of }
+import ../rules/moves { Move }
+import ../rules/player { play_season }
+
+with test_tabs
+
+test "the twentieth ball ends the season with a verdict, and another can be played" {
+  set_time_limit(120s)
+  player = play_season(1, 20)
+  tab = open_season(player.moves[..player.moves.size - 1])
+  tab.click("Gilt")
+  expect text_of(tab, "#advice").starts_with("Tonight is the last ball.")
+  tab.click("Open the ball")
+  tab.click("Skip to morning")
+
+  made = player.game.register.editions
+    .filter(edition => edition.maker == :house)
+    .sum(edition => edition.owners.size)
+  sold = made - player.moves.count(move => move is :give(_, _))
+  expect text_of(tab, ".verdict dd").starts_with("£{player.game.cash.with_commas()} | {sold} | ")
+  expect 20_000 <= player.game.cash < 30_000
+  expect text_of(tab, ".verdict h2") == "Couturier to the Crown"
+
+  tab.click("Play again")
+  expect text_of(tab, "#balls") == "20" and text_of(tab, "#atelier h2") == "Rose Bell"
+}
+
+test "a ruined house can look around, but can't play on" {
+  tab = open_season(List.filled(10, Move.open_ball))
+  tab.click("Open the ball")
+  tab.click("Risk it")
+  tab.click("Skip to morning")
+  expect text_of(tab, ".verdict h2") == "The bubble has burst"
+  expect text_of(tab, ".verdict dd") == "−£60 | 0 | 0"
+  tab.click("Look around")
+  expect tab.is_disabled("Open the ball") and text_of(tab, "#forecast") == "The season is over."
+  tab.click("Open in a new city")
+  expect text_of(tab, "#purse") == "£600"
+}

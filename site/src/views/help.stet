@@ -1,0 +1,43 @@
+import widgets/dialog
+import ../rules/accounts { rent }
+import ../rules/game { gifts_per_ball, season_length }
+import ../rules/rivals { worth_copying }
+import ../rules/words { money }
+
+pub view Help(on.close) {
+  <dialog.Dialog aria-label="How to play" class="help" on.close={on.close()}>
+    <h2>"How to sell thin air"</h2>
+    <p>
+      "You have {season_length} balls in which to fill your purse. Miss the {money(rent)} rent after any of them, and the house closes."
+    </p>
+    <dl>
+      <Rule title="Design">
+        "A look is a shape in a sheen. Recipes unlock finer ones, which grander people will wear, and soaps that last longer."
+      </Rule>
+      <Rule title="Announce">
+        "You pay for a whole edition at once, and can never add to it. You can change its price before any ball."
+      </Rule>
+      <Rule title="Give">
+        "You have {gifts_per_ball} gifts for each ball. People crave what they see on their idols, so give to the most admired. Click anyone to meet her."
+      </Rule>
+      <Rule title="Sell">
+        "Each buyer takes the look that she likes best among those she craves and can afford. In a tie she takes the rarer edition, and then the cheaper."
+      </Rule>
+      <Rule title="Hope">
+        "A gown that bursts before eight is never noticed, and its buyer gets half her money back. No gown lasts until morning."
+      </Rule>
+      <Rule title="Move on">
+        "Whoever sees a look on an inferior drops it. Once {worth_copying} people crave it, Dregs & Daughters may sell copies to anyone."
+      </Rule>
+      <Rule title="Revive">
+        "New gowns push a dropped look out of mind. Then people are nostalgic, and fall for it all the harder."
+      </Rule>
+    </dl>
+    <button class="primary" on.click={on.close()}>"To the atelier"</button>
+  </dialog.Dialog>
+}
+
+view Rule(title: Str, children: view()) {
+  <dt>{title}</dt>
+  <dd>children()</dd>
+}
