@@ -18,7 +18,8 @@ view Page() {
     <main>
       <div class="workroom" inert={season.is_at_ball}><Atelier key={season.seed}/></div>
       <div class="stage">
-        <section class="panel" aria-label="Society"><Ballroom/></section><Almanac/>
+        <section class="panel society" aria-label="Society"><Ballroom/></section>
+        <Almanac/>
       </div>
       <div class="street" inert={season.is_at_ball}>
         if season.game.is_over() { <Finale/> }

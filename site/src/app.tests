@@ -1,4 +1,5 @@
 import test_tabs { css, open_tab }
+import ./helpers { launch, open_season }
 
 with test_tabs
 
@@ -22,4 +23,13 @@ test "choosing a look makes the chart follow it" {
     == ["♥ 0 crave it", "✕ 0 are off it", "✦ 0 are nostalgic", "26 are too grand"]
   tab.click("Every craze")
   expect tab.count(css("#legend span")) == 0
+}
+
+test "the page fits a phone, a tablet and a small laptop" {
+  tab = open_season(launch())
+  tab.click("Looks")
+  for width in [360, 768, 1130] {
+    tab.resize(width, 800)
+    expect not tab.overflows_horizontally(css("html"))
+  }
 }

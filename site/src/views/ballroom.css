@@ -1,6 +1,6 @@
 .toolbar { display: flex; flex-wrap: wrap; align-items: center; justify-content: space-between; gap: 0.3rem 0.6rem }
 
-.finder { flex: 0 1 12rem }
+.finder { flex: 1 1 8rem; max-width: 12rem }
 .pointing { cursor: pointer }
 
 #legend { display: flex; justify-content: center; flex-wrap: wrap; gap: 0 0.7rem; font-size: 0.78rem; color: var(--muted-foreground) }

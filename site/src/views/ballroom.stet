@@ -10,7 +10,7 @@ import ../draw/pen { Pen, Point, animate }
 import ../draw/scene { Figure, figures_of }
 import ../draw/seating
 import ../draw/ties { paint_ties }
-import ../rules/city { PersonId }
+import ../rules/city { PersonId, population }
 import ../rules/looks { Look }
 import ../season
 import ./person_picker { PersonPicker }
@@ -42,6 +42,19 @@ fn person_under(event: PointerEvent) -> PersonId? {
   seating.person_at(Point { x: event.x * scale, y: event.y * scale })
 }
 
+fn walk(event: KeyEvent) {
+  match event.key {
+    "ArrowRight" => desk.visit(((desk.visited else population - 1) + 1) % population)
+    "ArrowLeft" => desk.visit(((desk.visited else 0) + population - 1) % population)
+    "Escape" => desk.visit(none)
+    else => return
+  }
+
+  @hovered = none
+  event.prevent_default()
+  event.stop_propagation()
+}
+
 pub view Ballroom() {
   <div class="toolbar">
     <div class="segmented" role="group" aria-label="What the charts show">
@@ -65,14 +78,16 @@ pub view Ballroom() {
     <Zoomable label="The ballroom">
       <canvas
         id="ballroom"
-        role="img"
-        aria-label="Two hundred people, with a tier for each rank"
+        role="button"
+        tabindex="0"
+        aria-label="Two hundred people, with a tier for each rank. The arrow keys go from one to the next."
         width="900"
         height="570"
         class.pointing={@hovered is not none}
         on.pointermove={@hovered = person_under(event)}
         on.pointerleave={@hovered = none}
         on.click={desk.visit(person_under(event))}
+        on.keydown={walk(event)}
         on.mount={
           await animate(
             element,

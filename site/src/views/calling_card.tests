@@ -78,3 +78,15 @@ test "her card tells what she wore and each gown that she saw" {
     }
   }
 }
+
+test "the arrow keys go from one person to the next" {
+  tab = open_season([])
+  people = game_after([]).society.people
+  for (key, id) in [("right", 0), ("left", 199), ("left", 198)] {
+    tab.press_in(css("#ballroom"), key)
+    expect text_of(tab, "#card h2") == people[id].name
+  }
+
+  tab.press("escape")
+  expect tab.count(css("#card")) == 0
+}
