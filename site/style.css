@@ -11,6 +11,9 @@
   --background: light-dark(#fff, #120e24);
   --card: light-dark(#fff, #1c1735);
   --popover: light-dark(#fff, #251e45);
+  --secondary: light-dark(#eee, #332a5c);
+  --muted: light-dark(#eee, #2b2450);
+  --accent: light-dark(#eee, #382f66);
   --border: #383060;
   --foreground: light-dark(#111, #f4eefc);
   --muted-foreground: light-dark(#555, #b3a9d2);
@@ -47,5 +50,5 @@ button.primary:not(:disabled):hover { filter: brightness(1.08) }
 .facts dt { font-size: 0.72rem; font-weight: 400; color: var(--muted-foreground) }
 .facts dd { margin: 0; font: 1.15rem var(--font-heading); color: var(--foreground); white-space: nowrap }
 
-input[role=combobox] { min-height: 1.75rem; padding-block: 0; font-size: 0.85rem }
-.floating-panel.people { min-width: 18rem; max-height: 17rem }
+input[role=combobox] { width: 100%; min-height: 1.75rem; padding-block: 0; font-size: 0.85rem }
+.floating-panel.people { min-width: 18rem }

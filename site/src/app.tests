@@ -20,7 +20,7 @@ test "choosing a look makes the chart follow it" {
   tab.click("Tulip")
   expect tab.attribute("Only Rose Tulip", "aria-pressed") == "true"
   expect tab.texts(css("#legend span"))
-    == ["♥ 0 crave it", "✕ 0 are off it", "✦ 0 are nostalgic", "26 are too grand"]
+    == ["♥ 0 craving it", "✕ 0 off it", "✦ 0 nostalgic", "26 too grand"]
   tab.click("Every craze")
   expect tab.count(css("#legend span")) == 0
 }

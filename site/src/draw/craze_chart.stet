@@ -102,7 +102,7 @@ fn paint_names(pen: Pen, axes: Axes, crazes: [Craze]) {
   for craze in crazes[..min(crazes.size, 8)] {
     peak = axes.point(craze.counts.find(craze.peak()) else 0, craze.peak())
     at = Point { x: min(peak.x, axes.width - 50.0), y: peak.y - 8.0 }
-    if taken.any(other => (other.x - at.x).abs() < 95.0 and (other.y - at.y).abs() < 14.0) {
+    if taken.any(other => (other.x - at.x).abs() < 84.0 and (other.y - at.y).abs() < 14.0) {
       continue
     }
 

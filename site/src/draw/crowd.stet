@@ -24,7 +24,10 @@ pub fn paint_crowd(pen: Pen, figures: [Figure], seconds: F64) {
     swayed = Spot { ..spots[id], x: spots[id].x + 0.9 * (seconds * 1.4 + F64(id)).sin() }
     opacity = if figure.feeling?.mood == :disdains { 0.3 } else { 1.0 }
     stamp(pen, :woman(id % complexions.size), swayed, opacity: opacity)
-    if figure.wears is some(look) { stamp(pen, :gown(look), swayed, opacity: opacity) }
+    if figure.wears is some(look) {
+      stamp(pen, :gown(look), swayed, opacity: if figure.is_gown_faint { 0.22 } else { 1.0 })
+    }
+
     if figure.is_gift { paint_wrapping(pen, swayed, seconds) }
   }
 
@@ -43,13 +46,18 @@ fn paint_feeling(pen: Pen, feeling: Feeling, spot: Spot) {
   (sign, color) = match feeling.mood {
     :craves => (heart, "hsl({hue_of(feeling.look.sheen)} 100% 70%)")
     :nostalgic => (star, "#fff3cf")
-    :dropped => (cross, "#a59cc4")
+    :dropped => (cross, "#c4bbe0")
     :open | :disdains => return
   }
 
   pen.save()
   pen.translate(spot.x + 0.26 * spot.stature, spot.y - 0.9 * spot.stature)
+  outline = Path2D(sign)
+  pen.stroke_style = if feeling.mood == :craves { "white" } else { "#120e24" }
+  pen.line_width = 1.8
+  pen.line_join = :round
+  pen.stroke(outline)
   pen.fill_style = color
-  pen.fill(Path2D(sign))
+  pen.fill(outline)
   pen.restore()
 }

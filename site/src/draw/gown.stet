@@ -58,7 +58,9 @@ fn mirrored(bubble: Bubble) -> List<Bubble> {
 fn skirt(shape: Shape, seconds: F64) -> List<Bubble> {
   match shape {
     :bell => [oval(0.0, -10.0, 34.0, 52.0), oval(0.0, -4.0, 22.0, 54.0)]
-    :tulip => mirrored(oval(12.0, -37.0, 14.0, 28.0, tilt: 0.36)) + [oval(0.0, -32.0, 14.0, 31.0)]
+    :tulip => mirrored(oval(19.0, -44.0, 9.0, 24.0, tilt: -0.8))
+      + mirrored(oval(11.0, -37.0, 11.0, 26.0, tilt: -0.38))
+      + [oval(0.0, -34.0, 11.0, 28.0)]
     :mermaid => mirrored(oval(15.0, -7.0, 18.0, 6.5, tilt: 0.4))
       + [oval(0.0, -25.0, 8.5, 15.0), oval(0.0, -46.0, 12.0, 17.0)]
     :froth => froth()

@@ -6,15 +6,26 @@ import ../rules/society { Mood }
 
 pub data Feeling { look: Look, mood: Mood }
 
-pub data Figure { wears: Look?, is_gift: Bool = false, feeling: Feeling? }
+pub data Figure {
+  wears: Look?,
+  is_gift: Bool = false,
+  is_gown_faint: Bool = false,
+  feeling: Feeling?,
+}
 
 // Shows what everyone feels about the `traced` look, or else about her own favourite.
 pub fn figures_of(game: Game, traced: Look?) -> List<Figure> {
-  List.filled_by(population, id => Figure {
-    wears: newest_gown_of(game, id),
+  List.filled_by(population, id => figure_of(game, id, traced))
+}
+
+fn figure_of(game: Game, id: PersonId, traced: Look?) -> Figure {
+  wears = newest_gown_of(game, id)
+  Figure {
+    wears,
     is_gift: game.register.gowns.has(id),
+    is_gown_faint: traced is not none and wears != traced,
     feeling: feeling_of(game, id, traced),
-  })
+  }
 }
 
 // That's her gift for the next ball if she has one, and otherwise what she wore to the last.

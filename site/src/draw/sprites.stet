@@ -55,7 +55,7 @@ fn paint(sprite: Sprite) -> HTMLCanvasElement? {
 
 fn paint_glow(pen: Pen, hue: F64) {
   glow = pen.create_radial_gradient(0, -50, 0, 0, -50, side / 2.0)
-  glow.add_color_stop(0, "hsl({hue} 100% 62% / 0.45)")
+  glow.add_color_stop(0, "hsl({hue} 100% 62% / 0.36)")
   glow.add_color_stop(1, "hsl({hue} 100% 62% / 0)")
   pen.fill_style = glow
   fill_circle(pen, 0.0, -50.0, side / 2.0)

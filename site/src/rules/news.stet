@@ -89,7 +89,7 @@ pub fn advice(game: Game) -> Text {
 fn first_advice(game: Game) -> Str {
   has_window = not game.register.window(:house).is_empty()
   if not has_window and game.gifts_left == gifts_per_ball {
-    return "Begin in the atelier. Choose a shape and a sheen, and announce your first edition."
+    return "Begin in the atelier. Choose a shape and a sheen, and announce an edition. We have a fortune to make!"
   }
 
   if has_window and game.gifts_left > 0 {

@@ -1,6 +1,6 @@
 .toolbar { display: flex; flex-wrap: wrap; align-items: center; justify-content: space-between; gap: 0.3rem 0.6rem }
 
-.finder { flex: 1 1 8rem; max-width: 12rem }
+.finder { flex: 1 1 6rem; max-width: 12rem }
 .pointing { cursor: pointer }
 
 #legend { display: flex; justify-content: center; flex-wrap: wrap; gap: 0 0.7rem; font-size: 0.78rem; color: var(--muted-foreground) }
@@ -9,4 +9,8 @@
 
 .hall { position: relative; container-type: inline-size; overflow: hidden; border-radius: 10px }
 .hall canvas { width: 100cqw; aspect-ratio: 900 / 570 }
+
+/* The zoom buttons would hide some of the clerks, and this corner is empty. */
+.hall :global(:has(> button[aria-label="Zoom in"])) { inset: 0.4rem auto auto 0.4rem; scale: 0.8; transform-origin: 0 0 }
+
 .skip { position: absolute; top: 0.6rem; right: 0.6rem }

@@ -108,7 +108,7 @@ pub view Ballroom() {
     } else if desk.traced is some(look) {
       <Tally look={look}/>
     } else {
-      "A heart shows the sheen she craves most. Gowns are from the last ball, or are tonight's gifts if they're in a gold bubble."
+      "Hearts show the sheen she craves most. Gowns are from the last ball. Gold bubbles are gifts."
     }
   </p>
 }
@@ -116,9 +116,9 @@ pub view Ballroom() {
 view Tally(look: Look) {
   <span>
     <b style.color="hsl({hue_of(look.sheen)} 100% 70%)">"♥"</b>
-    " {season.game.society.count(look, :craves)} crave it"
+    " {season.game.society.count(look, :craves)} craving it"
   </span>
-  <span>"✕ {season.game.society.count(look, :dropped)} are off it"</span>
-  <span><b>"✦"</b>" {season.game.society.count(look, :nostalgic)} are nostalgic"</span>
-  <span>"{season.game.society.count(look, :disdains)} are too grand"</span>
+  <span>"✕ {season.game.society.count(look, :dropped)} off it"</span>
+  <span><b>"✦"</b>" {season.game.society.count(look, :nostalgic)} nostalgic"</span>
+  <span>"{season.game.society.count(look, :disdains)} too grand"</span>
 }

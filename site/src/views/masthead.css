@@ -1,14 +1,14 @@
-header { display: flex; flex-wrap: wrap; align-items: center; gap: 0.4rem 1.5rem; padding: 0.6rem 0 }
+header { display: flex; flex-wrap: wrap; align-items: center; gap: 0.4rem 1.2vw; padding: 0.6rem 0 }
 
 h1 {
   margin-right: auto;
-  font-size: 2rem;
+  font-size: clamp(1.55rem, 2.6vw, 2rem);
   background: linear-gradient(100deg, #ffb3d1, #f6dc9b, #a8f0c0, #9edcff, #cdb0ff);
   background-clip: text;
   color: transparent;
 }
 
-.facts { gap: 1.5rem }
+.facts { gap: 1.8vw }
 #purse { min-width: 4rem; color: var(--gold) }
 .tools { display: flex }
 .primary { width: 11rem; min-height: 2.5rem; border-radius: 2rem; font: 600 1.1rem var(--font-heading) }

@@ -1,0 +1,43 @@
+import test_tabs { BrowserTab, TestColor, css, wait }
+import ../draw/seating { spots }
+import ../helpers { game_after, launch, open_season, rose_bell }
+import ../rules/moves { Move }
+
+with test_tabs
+
+// The colour at a point that's measured from someone's feet, in parts of her height.
+fn color_on(tab: BrowserTab, id: Int, right: F64, up: F64) -> TestColor {
+  scale = tab.bounding_box(css("#ballroom")).width / 900.0
+  spot = spots[id]
+  tab.color_at(
+    css("#ballroom"),
+    (spot.x + right * spot.stature) * scale,
+    (spot.y - up * spot.stature) * scale,
+  )
+}
+
+fn is_rose(color: TestColor) -> Bool {
+  color.r > 190 and color.r > color.g + 15 and color.b > color.g
+}
+
+test "the hearts are on those who crave a look, and the gowns on those who wore it" {
+  set_time_limit(120s)
+  moves = launch() + [Move.open_ball, Move.open_ball]
+  tab = open_season(moves)
+  tab.set_reduced_motion(true)
+  tab.click("Only Rose Bell")
+  wait(500ms)
+
+  society = game_after(moves).society
+  var hearts = 0, gowns = 0
+  for id in 26..110 {
+    craves = society.liking(id, rose_bell) >= 30
+    wore = society.last_ball.worn_by(id) == rose_bell
+    expect is_rose(color_on(tab, id, 0.26, 0.89)) == craves
+    expect is_rose(color_on(tab, id, 0.05, 0.35)) == wore
+    hearts += Int(craves)
+    gowns += Int(wore)
+  }
+
+  expect hearts > 5 and gowns > 5
+}
