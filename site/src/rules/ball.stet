@@ -1,6 +1,6 @@
 // One night: which gowns last, and who sees them.
 import random { Rng }
-import ./city { Person, PersonId, Rank, population }
+import ./city { Person, PersonId, Rank, Regard, population }
 import ./looks { Look }
 import ./register { Gown, Maker, Register, rare_size }
 import ./soap { hours_until_ball, luck_count }
@@ -102,4 +102,17 @@ pub fn Ball.worn_by(self, id: PersonId) -> Look? {
 
 pub fn Ball.wearers_of(self, look: Look) -> Int {
   @outfits.count(outfit => outfit is some(worn) and worn.has_lasted() and worn.look == look)
+}
+
+pub data SightingGroup { look: Look, regard: Regard, wearers: List<PersonId> = [] }
+
+pub fn group_sightings(sightings: [Sighting]) -> List<SightingGroup> {
+  var groups = Map<(Look, Regard), SightingGroup>()
+  for sighting in sightings {
+    (look, regard) = (sighting.look, sighting.regard)
+    groups.get_or_insert((look, regard), SightingGroup { look, regard }).wearers
+      .push(sighting.wearer)
+  }
+
+  groups.values()
 }

@@ -1,6 +1,7 @@
 // All that's known of one person, including each gown that moved her at the last ball.
 import icons { Icon }
 import ../desk
+import ../rules/ball { group_sightings }
 import ../rules/city { Person, Regard, admirers_of }
 import ../rules/register { Gown }
 import ../season
@@ -38,9 +39,9 @@ pub view CallingCard(person: Person) {
       <p class="wore">{what_she_wore(person)}</p>
       <ul>
         if @sightings.is_empty() { <li>"She saw no gowns, so her taste is as it was."</li> }
-        for sighting in @sightings key sighting.wearer {
-          <li class={sighting.regard.name} data-tip={name_of(sighting.wearer)}>
-            "Saw {sighting.look.label()} on {describe(sighting.regard)}"
+        for at, group in group_sightings(@sightings) key at {
+          <li class={group.regard.name} data-tip={group.wearers.map(name_of).join(", ")}>
+            "Saw {group.look.label()} on {describe(group.regard, group.wearers.size)}"
           </li>
         }
       </ul>
@@ -69,12 +70,7 @@ view Gifts(person: Person) {
   }
 }
 
-table describe(regard: Regard) -> Str {
-  :idol     => "an idol"
-  :superior => "one of her betters"
-  :equal    => "a mere equal"
-  :inferior => "an inferior"
-}
+fn describe(regard: Regard, count: Int) -> Text { count.with_noun(regard.name, "{regard.name}s") }
 
 fn name_of(id: Int) -> Text { season.game.society.people[id].name }
 

@@ -2,6 +2,7 @@ import test_tabs { BrowserTab, css }
 import ../draw/seating { spots }
 import ../helpers { game_after, launch, open_season, text_of }
 import ../rules/moves { Move }
+import ../rules/taste { Sighting }
 
 with test_tabs
 
@@ -71,12 +72,20 @@ test "her card tells what she wore and each gown that she saw" {
         "Her {gown} burst at {outfit.lifetime} o'clock."
       }
 
-    lines = tab.texts(css("#card li"))
-    expect lines.size == max(ball.sightings[id].size, 1)
-    for at, sighting in ball.sightings[id] {
-      expect lines[at].starts_with("Saw {sighting.look.label()} on ")
-    }
+    expect tab.texts(css("#card li")) == expected_lines(ball.sightings[id])
   }
+}
+
+fn expected_lines(seen: [Sighting]) -> List<Text> {
+  if seen.is_empty() { return ["She saw no gowns, so her taste is as it was."] }
+  var lines = List<Text>()
+  for one in seen {
+    alike = seen.count(other => other.look == one.look and other.regard == one.regard)
+    line = "Saw {one.look.label()} on {alike} {one.regard.name}{if alike > 1 { "s" } else { "" }}"
+    if not lines.has(line) { lines.push(line) }
+  }
+
+  lines
 }
 
 test "the arrow keys go from one person to the next" {
