@@ -34,7 +34,7 @@ fn headline_for(craze: Craze, is_remembered: Bool) -> Text? {
   if craze.change().abs() < 5 { return none }
   if craze.now() * 2 <= craze.before() { return "The {name} is dead" }
   if craze.change() < 0 { return "Is the {name} getting common?" }
-  if is_remembered { return "Remember the {name}?" }
+  if is_remembered and craze.had_collapsed() { return "Remember the {name}?" }
   if craze.now() >= worth_copying { return "The city is mad for the {name}" }
   if craze.before() == 0 { "Who was that in the {name}?" } else { "The {name} catches on" }
 }

@@ -13,6 +13,7 @@ test "a headline fits the way that a craze is going" {
   expect headline(20, 60) == "The city is mad for the Rose Bell"
   expect headline(100, 70) == "Is the Rose Bell getting common?"
   expect headline(70, 20) == "The Rose Bell is dead"
-  expect headline(5, 15, is_remembered: true) == "Remember the Rose Bell?"
+  expect headline(70, 90, is_remembered: true) == "The city is mad for the Rose Bell"
+  expect headline(4, 15, is_remembered: true) == "Remember the Rose Bell?"
   expect headline(20, 24) is none
 }

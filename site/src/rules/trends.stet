@@ -21,3 +21,8 @@ pub fn Craze.now(self) -> Int { @counts.last() else 0 }
 pub fn Craze.before(self) -> Int { @counts.get(@counts.size - 2) else 0 }
 
 pub fn Craze.change(self) -> Int { @now() - @before() }
+
+// Whether it had lost more than half of its admirers before the last ball.
+pub fn Craze.had_collapsed(self) -> Bool {
+  @counts[..max(@counts.size - 1, 0)].any(count => count > 2 * @before())
+}

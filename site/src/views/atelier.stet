@@ -52,7 +52,8 @@ pub view Atelier() {
       <div><dt>"Each costs"</dt><dd>{money(@design.cost())}</dd></div>
     </dl>
     for recipe in @missing key recipe.label() { <RecipeOffer recipe={recipe}/> }
-    if @missing.is_empty() { <Announcement design={@design}/> }
+    // It's hidden and not removed, so that trying on a locked look doesn't lose its figures.
+    <div hidden={not @missing.is_empty()}><Announcement design={@design}/></div>
   </section>
 }
 

@@ -53,3 +53,12 @@ test "a withdrawn edition isn't refunded, and its look can be announced again" {
   tab.type("Edition size", "21")
   expect text_of(tab, "#forecast") == "0 would buy it today. Editions of up to 20 turn more heads."
 }
+
+test "trying on a locked look doesn't lose a half-written announcement" {
+  tab = open_season([])
+  tab.type("Edition size", "12")
+  tab.click("Orrery")
+  expect not tab.is_visible("Edition size")
+  tab.click("Tulip")
+  expect tab.is_visible("Edition size") and tab.is_visible("Announce 12 gowns for £88")
+}
