@@ -33,3 +33,10 @@ test "the page fits a phone, a tablet and a small laptop" {
     expect not tab.overflows_horizontally(css("html"))
   }
 }
+
+test "random clicks, keys and reloads break nothing" {
+  set_time_limit(180s)
+  tab = open_season(launch())
+  tab.run_random_steps(60)
+  expect tab.count(css("#purse")) == 1
+}

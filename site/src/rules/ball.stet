@@ -32,6 +32,9 @@ pub fn Ball.unattended() -> Ball {
 }
 
 pub fn Ball.hold(people: [Person], register: Register, edit rng: Rng) -> Ball {
+  // Each guest is dressed in her own gown, or in none.
+  claim every id: PersonId { is_her_own(result.outfits[id], id, register) }
+
   var outfits = List<Outfit?>()
   for id in 0..population { outfits.push(blow(register, id, edit rng)) }
 
@@ -41,6 +44,12 @@ pub fn Ball.hold(people: [Person], register: Register, edit rng: Rng) -> Ball {
   }
 
   Ball { outfits, sightings }
+}
+
+spec fn is_her_own(worn: Outfit?, id: PersonId, register: Register) -> Bool {
+  outfit = worn else return not register.gowns.has(id)
+  register.gowns.get(id) == outfit.gown
+    and outfit.look == register.editions[outfit.gown.edition].design.look
 }
 
 fn blow(register: Register, owner: PersonId, edit rng: Rng) -> Outfit? {

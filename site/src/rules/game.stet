@@ -93,6 +93,13 @@ pub fn Game.play(edit self, move: Move) {
   // No announcement, price or gift changes a taste until it's seen at a ball.
   claim if move is not :open_ball { identical(@society, old @society) }
 
+  // At a ball, a taste is changed only by what that person saw, and not at all if she saw nothing.
+  claim every id: PersonId {
+    spec was = (old @society).tastes[id]
+    spec seen = @society.last_ball.sightings[id]
+    @society.tastes[id] == was or (seen.size > 0 and @society.tastes[id] == was.after_seeing(seen))
+  }
+
   // The house never spends money that it doesn't have.
   claim if move is not :open_ball and old @cash >= 0 { @cash >= 0 }
 

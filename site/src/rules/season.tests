@@ -1,7 +1,9 @@
 // Whole seasons, to check that the rules add up to the game that the brief describes.
+import random
 import ./game { Game, season_length }
 import ./looks { all_looks }
-import ./player { play_season }
+import ./moves { Move }
+import ./player { Player, play_season }
 
 // Whether a count reaches a craze, loses three quarters of it, and then comes back a little.
 fn rises_falls_and_returns(counts: [Int]) -> Bool {
@@ -54,4 +56,69 @@ test "a season follows from its seed and its moves" {
   var again = Game(4)
   for move in player.moves { again.play(move) }
   expect again.cash == player.game.cash and again.history == player.game.history
+}
+
+// The sensible player's moves, and then some careless ones.
+fn muddle(edit player: Player, edit rng: random.Rng) {
+  player.prepare()
+  for _ in 0..3 {
+    id = player.game.register.editions.size - rng.below(5)
+    player.attempt(match rng.below(4) {
+      0 => Move.withdraw(id)
+      1 => Move.give(id, rng.below(200))
+      else => Move.reprice(id, 1 + rng.below(90))
+    })
+  }
+}
+
+// Serves everyone by the brief's rule, and compares that with what the ball recorded.
+fn check_shopping(before: Game, after: Game) {
+  editions = before.register.editions
+  var stock = editions.map(edition => if edition.is_withdrawn {
+    0
+  } else {
+    edition.size - edition.owners.size
+  })
+
+  for person in before.society.people {
+    gown = after.society.last_ball.outfits[person.id]?.gown
+    if before.register.gowns.get(person.id) is some(gift) {
+      expect gown == gift
+      continue
+    }
+
+    var best = 0
+    for id, edition in editions {
+      if stock[id] > 0 and edition.price <= person.means {
+        best = max(best, before.society.liking(person.id, edition.design.look))
+      }
+    }
+
+    expect (gown is not none) == (best >= 30)
+    bought = gown else continue
+    expect before.society.liking(person.id, editions[bought.edition].design.look) == best
+    expect bought.paid <= person.means and stock[bought.edition] > 0
+    stock[bought.edition] -= 1
+  }
+}
+
+test "in muddled seasons, everyone shops by the rule and sees her idols' gowns" {
+  seed = each(10..14)
+  var rng = random.new(seed)
+  var player = Player { game: Game(seed) }
+  while not player.game.is_over() {
+    muddle(edit player, edit rng)
+    before = copy player.game
+    player.attempt(:open_ball)
+    check_shopping(before, player.game)
+    expect before.risks_ruin() or not player.game.is_ruined()
+
+    ball = player.game.society.last_ball
+    for person in before.society.people {
+      for idol in person.idols {
+        expect ball.sightings[person.id].first_where(seen => seen.wearer == idol)?.look
+          == ball.worn_by(idol)
+      }
+    }
+  }
 }

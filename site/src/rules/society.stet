@@ -27,6 +27,8 @@ pub fn Society.attend(edit self, ball: Ball) {
     @tastes[id] == (old @tastes)[id].after_seeing(ball.sightings[id])
   }
 
+  claim identical(@last_ball, ball) and identical(@people, old @people)
+
   @tastes = List.filled_by(population, id => @tastes[id].after_seeing(ball.sightings[id]))
   @last_ball = ball
 }
