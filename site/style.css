@@ -11,9 +11,10 @@
   --background: light-dark(#fff, #120e24);
   --card: light-dark(#fff, #1c1735);
   --popover: light-dark(#fff, #251e45);
-  --secondary: light-dark(#eee, #332a5c);
+  --secondary: light-dark(#eee, #2e2654);
   --muted: light-dark(#eee, #2b2450);
-  --accent: light-dark(#eee, #382f66);
+  --accent: light-dark(#eee, #30285a);
+  --input: light-dark(#777, #8d82bd);
   --border: #383060;
   --foreground: light-dark(#111, #f4eefc);
   --muted-foreground: light-dark(#555, #b3a9d2);

@@ -28,6 +28,7 @@ pub fn choose(editions: [Edition], person: Person, taste: Taste) -> Int? {
   var best: Int? = none
   var best_liking = craving - 1
   for id, edition in editions {
+    // Nothing that she has passed over pleases her more than the best so far.
     invariant has_nothing_above(editions[..id], person, taste, best_liking)
     invariant if best is some(at) {
       0 <= at < id

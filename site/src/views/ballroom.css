@@ -11,6 +11,6 @@
 .hall canvas { width: 100cqw; aspect-ratio: 900 / 570 }
 
 /* The zoom buttons would hide some of the clerks, and this corner is empty. */
-.hall :global(:has(> button[aria-label="Zoom in"])) { inset: 0.4rem auto auto 0.4rem; scale: 0.8; transform-origin: 0 0 }
+.hall :global(:has(> button[aria-label="Zoom in"])) { inset: 0.4rem auto auto 0.4rem; flex-direction: column; scale: 0.8; transform-origin: 0 0 }
 
 .skip { position: absolute; top: 0.6rem; right: 0.6rem }
