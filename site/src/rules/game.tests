@@ -72,3 +72,17 @@ test "a house that can't pay its rent is closed" {
   game.play(:open_ball)
   expect game.is_ruined() and game.refusal(:open_ball) == :season_over
 }
+
+test "ruin is risked unless the rent is safe even if every gown bursts" {
+  var (game, id) = opened()
+  for person in [48, 52, 59] { game.play(:give(id, person)) }
+  game.play(:open_ball)
+  game.play(:announce(plan_for(:tulip, :azure, size: 95)))
+  expect game.cash == 0
+
+  // Seventeen gowns will be sold. After a refund, £7 leaves £4 and £6 leaves £3.
+  game.play(:reprice(id, 7))
+  expect not game.risks_ruin()
+  game.play(:reprice(id, 6))
+  expect game.risks_ruin()
+}

@@ -1,6 +1,7 @@
 import test_tabs { BrowserTab, TestColor, css, wait }
 import ../draw/seating { spots }
 import ../helpers { game_after, launch, open_season, rose_bell }
+import ../rules/looks { Look }
 import ../rules/moves { Move }
 
 with test_tabs
@@ -40,4 +41,27 @@ test "the hearts are on those who crave a look, and the gowns on those who wore 
   }
 
   expect hearts > 5 and gowns > 5
+}
+
+test "the legend counts those who crave a look, are off it and miss it" {
+  moves = List.filled(3, Move.open_ball)
+  tab = open_season(moves)
+  tab.click("Tulip")
+  tab.click("Gilt")
+
+  society = game_after(moves).society
+  look = Look { shape: :tulip, sheen: :gilt }
+  var craving = 0, off = 0, nostalgic = 0, grand = 0
+  for id in 0..200 {
+    liking = society.liking(id, look)
+    opinion = society.tastes[id].of(look)
+    craving += Int(liking >= 30)
+    off += Int(liking < 0 and opinion.impression < 0)
+    nostalgic += Int(0 <= liking < 30 and opinion.memory == :forgotten)
+    grand += Int(liking < 0 and opinion.impression >= 0)
+  }
+
+  expect Set.of([craving, off, nostalgic, grand]).size == 4
+  expect tab.texts(css("#legend span"))
+    == ["♥ {craving} craving it", "✕ {off} off it", "✦ {nostalgic} nostalgic", "{grand} too grand"]
 }
