@@ -61,25 +61,17 @@ fn is_better_buy(one: Edition, other: Edition) -> Bool {
 pub fn open_shops(edit register: Register, people: [Person], tastes: [Taste]) {
   require people.size == population and tastes.size == population
   claim keeps_promises(old register.editions, register.editions)
-
-  // Nobody loses a gown that she was given.
-  claim every id, gown in old register.gowns { register.gowns.get(id) == gown }
-
-  // A buyer pays the marked price, can afford it, and leaves nothing behind that she likes better.
-  claim every id, gown in register.gowns {
-    (old register.gowns).has(id) or is_good_buy(register.editions, people[id], tastes[id], gown)
-  }
-
-  // Nobody goes without while there's something that she craves and can afford.
+  claim has_only_sold(old register, register)
   claim every id: PersonId {
-    register.gowns.has(id)
-      or has_nothing_above(register.editions, people[id], tastes[id], craving - 1)
+    was_served(old register, register, id, people[id], tastes[id])
   }
 
   for id in 0..population {
+    invariant keeps_promises(old register.editions, register.editions)
+    invariant has_only_sold(old register, register)
+    invariant every holder, _ in register.gowns { holder < id or (old register.gowns).has(holder) }
     invariant every served in 0..id {
-      register.gowns.has(served)
-        or has_nothing_above(register.editions, people[served], tastes[served], craving - 1)
+      was_served(old register, register, served, people[served], tastes[served])
     }
 
     if register.gowns.has(id) { continue }
@@ -88,9 +80,57 @@ pub fn open_shops(edit register: Register, people: [Person], tastes: [Taste]) {
   }
 }
 
-spec fn is_good_buy(editions: [Edition], person: Person, taste: Taste, gown: Gown) -> Bool {
-  bought = editions.get(gown.edition) else return false
-  gown.paid == bought.price
-    and gown.paid <= person.means
-    and has_nothing_above(editions, person, taste, taste.liking(person, bought.design.look))
+// No edition was announced, repriced or withdrawn, nobody lost a gown that she'd been given, and
+// each gown that left the stock is in its buyer's hands.
+pub spec fn has_only_sold(morning: Register, evening: Register) -> Bool {
+  evening.editions.size == morning.editions.size
+    and (every holder, gown in morning.gowns { evening.gowns.get(holder) == gown })
+    and every id, was in morning.editions {
+      now = evening.editions[id]
+      now.price == was.price
+        and now.is_withdrawn == was.is_withdrawn
+        and every at in was.owners.size..now.owners.size {
+          evening.gowns.get(now.owners[at]) is some(gown)
+            and gown.edition == id
+            and gown.number == at + 1
+        }
+    }
+}
+
+// Unless she had a gift, she bought her favourite, or else there was nothing that she craved.
+pub spec fn was_served(
+  morning: Register,
+  evening: Register,
+  id: PersonId,
+  person: Person,
+  taste: Taste,
+) -> Bool {
+  if morning.gowns.has(id) { return true }
+  gown = evening.gowns.get(id)
+    else return missed_nothing_above(morning, evening, id, person, taste, craving - 1)
+  bought = morning.editions.get(gown.edition) else return false
+  liking = taste.liking(person, bought.design.look)
+  is_within_reach(bought, person)
+    and gown.number > bought.owners.size
+    and gown.paid == bought.price
+    and liking >= craving
+    and missed_nothing_above(morning, evening, id, person, taste, liking)
+}
+
+// When her turn came, the shops had whatever is still left, and whatever went to someone after her.
+spec fn missed_nothing_above(
+  morning: Register,
+  evening: Register,
+  id: PersonId,
+  person: Person,
+  taste: Taste,
+  liking: Int,
+) -> Bool {
+  has_nothing_above(evening.editions, person, taste, liking)
+    and every later, gown in evening.gowns {
+      if later > id and not morning.gowns.has(later) {
+        morning.editions.get(gown.edition) is some(sold)
+          and (sold.price > person.means or taste.liking(person, sold.design.look) <= liking)
+      }
+    }
 }
