@@ -3,7 +3,7 @@ import random { Rng }
 import ./city { Person, PersonId, Rank, Regard, population }
 import ./looks { Look }
 import ./register { Gown, Maker, Register, rare_size }
-import ./soap { hours_until_ball, luck_count }
+import ./soap { Luck, hours_until_ball, luck_count }
 import ./taste { Sighting }
 
 const dance_partners = 4
@@ -33,10 +33,15 @@ pub fn Ball.unattended() -> Ball {
 
 pub fn Ball.hold(people: [Person], register: Register, edit rng: Rng) -> Ball {
   // Each guest is dressed in her own gown, or in none.
-  claim every id: PersonId { is_her_own(result.outfits[id], id, register) }
+  claim every id: PersonId { is_her_own(result.outfits[id], id, register, old rng) }
 
   var outfits = List<Outfit?>()
-  for id in 0..population { outfits.push(blow(register, id, edit rng)) }
+  for id in 0..population {
+    invariant outfits.size == id and rng == dice_for(id, register, old rng)
+    invariant every dressed in 0..id { is_her_own(outfits[dressed], dressed, register, old rng) }
+
+    outfits.push(blow(register, id, edit rng))
+  }
 
   var sightings = List<List<Sighting>>()
   for id in 0..population {
@@ -46,10 +51,31 @@ pub fn Ball.hold(people: [Person], register: Register, edit rng: Rng) -> Ball {
   Ball { outfits, sightings }
 }
 
-spec fn is_her_own(worn: Outfit?, id: PersonId, register: Register) -> Bool {
+// It's the gown that's registered to her, and its life is set by its soap, its shape and a throw of
+// the dice that no other gown shares.
+pub spec fn is_her_own(worn: Outfit?, id: PersonId, register: Register, dice: Rng) -> Bool {
   outfit = worn else return not register.gowns.has(id)
+  edition = register.editions.get(outfit.gown.edition) else return false
+  (luck, _) = thrown(dice_for(id, register, dice))
   register.gowns.get(id) == outfit.gown
-    and outfit.look == register.editions[outfit.gown.edition].design.look
+    and outfit.look == edition.design.look
+    and outfit.maker == edition.maker
+    and outfit.is_rare == (edition.size <= rare_size)
+    and outfit.lifetime == edition.design.soap.least_hours - outfit.look.shape.strain + luck
+}
+
+// The dice as they reach a guest, after one throw for each gown ahead of hers.
+spec fn dice_for(id: Int, register: Register, dice: Rng) -> Rng {
+  if id <= 0 or id > population { return dice }
+  passed = dice_for(id - 1, register, dice)
+  if register.gowns.has(id - 1) { thrown(passed).1 } else { passed }
+}
+
+// One throw for luck, and the dice after it. A claim can't call `below`, which edits them.
+fn thrown(dice: Rng) -> (Luck, Rng) {
+  var after = dice
+  luck = after.below(luck_count)
+  (luck, after)
 }
 
 fn blow(register: Register, owner: PersonId, edit rng: Rng) -> Outfit? {

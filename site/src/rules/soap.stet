@@ -32,6 +32,12 @@ pub fn Design.lifetime(self, luck: Luck) -> Int { @soap.least_hours - @look.shap
 
 // How many gowns in a hundred last until the ball.
 pub fn Design.survival_percent(self) -> Int {
+  // The advertised odds are exactly the share of lucks that are enough.
+  claim 0 <= result <= 100 and result * luck_count % 100 == 0
+  claim every luck: Luck {
+    (@lifetime(luck) >= hours_until_ball) == (luck >= luck_count - result * luck_count / 100)
+  }
+
   unlucky = (hours_until_ball - @lifetime(0)).clamp(0, luck_count)
   (luck_count - unlucky) * 100 / luck_count
 }
