@@ -34,6 +34,9 @@ pub fn Ball.unattended() -> Ball {
 pub fn Ball.hold(people: [Person], register: Register, edit rng: Rng) -> Ball {
   // Each guest is dressed in her own gown, or in none.
   claim every id: PersonId { is_her_own(result.outfits[id], id, register, old rng) }
+  claim every id: PersonId {
+    saw_truly(people[id], result.sightings[id], people, result.outfits)
+  }
 
   var outfits = List<Outfit?>()
   for id in 0..population {
@@ -45,6 +48,9 @@ pub fn Ball.hold(people: [Person], register: Register, edit rng: Rng) -> Ball {
 
   var sightings = List<List<Sighting>>()
   for id in 0..population {
+    invariant sightings.size == id
+    invariant every guest in 0..id { saw_truly(people[guest], sightings[guest], people, outfits) }
+
     sightings.push(notice(people[id], company_of(people[id], people, edit rng), people, outfits))
   }
 
@@ -78,6 +84,44 @@ fn thrown(dice: Rng) -> (Luck, Rng) {
   (luck, after)
 }
 
+// She takes each gown and its wearer for what they are, and misses no gown
+// that an idol or an admirer of hers arrived in.
+pub spec fn saw_truly(
+  guest: Person,
+  seen: [Sighting],
+  people: [Person],
+  outfits: [Outfit?],
+) -> Bool {
+  (every sighting in seen {
+    sighting.wearer != guest.id and is_judged_rightly(sighting, guest, people, outfits)
+  })
+    and every other in people {
+      if are_tied(guest, other) and arrived_dressed(other.id, outfits) {
+        any sighting in seen { sighting.wearer == other.id }
+      }
+    }
+}
+
+spec fn are_tied(guest: Person, other: Person) -> Bool {
+  other.id != guest.id and (guest.idols.has(other.id) or other.idols.has(guest.id))
+}
+
+spec fn arrived_dressed(id: PersonId, outfits: [Outfit?]) -> Bool {
+  outfits.get(id) is some(some(outfit)) and outfit.lifetime >= hours_until_ball
+}
+
+spec fn is_judged_rightly(
+  sighting: Sighting,
+  guest: Person,
+  people: [Person],
+  outfits: [Outfit?],
+) -> Bool {
+  people.get(sighting.wearer) is some(wearer)
+    and sighting.regard == guest.regard_for(wearer)
+    and outfits.get(sighting.wearer) is some(some(outfit))
+    and sighting.is_rare == outfit.is_rare
+}
+
 fn blow(register: Register, owner: PersonId, edit rng: Rng) -> Outfit? {
   gown = try register.gowns.get(owner)
   edition = register.editions[gown.edition]
@@ -92,6 +136,11 @@ fn blow(register: Register, owner: PersonId, edit rng: Rng) -> Outfit? {
 
 // She meets her idols, her admirers, and a few dance partners from within a rank of her own.
 fn company_of(guest: Person, people: [Person], edit rng: Rng) -> List<PersonId> {
+  claim not result.has(guest.id)
+  claim every other in people {
+    if are_tied(guest, other) { result.has(other.id) }
+  }
+
   highest = Rank.all[max(Int(guest.rank) - 1, 0)]
   lowest = Rank.all[min(Int(guest.rank) + 1, Rank.all.size - 1)]
   partners = rng.sample(
@@ -115,7 +164,15 @@ fn notice(
   outfits: [Outfit?],
 ) -> List<Sighting> {
   claim every sighting in result {
-    company.has(sighting.wearer) and was_there(sighting, outfits)
+    company.has(sighting.wearer)
+      and was_there(sighting, outfits)
+      and is_judged_rightly(sighting, guest, people, outfits)
+  }
+
+  claim every wearer in company {
+    if arrived_dressed(wearer, outfits) {
+      any sighting in result { sighting.wearer == wearer }
+    }
   }
 
   var seen = List<Sighting>()

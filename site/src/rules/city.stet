@@ -41,6 +41,7 @@ pub type Regard = idol | superior | equal | inferior
 
 pub fn Person.regard_for(self, other: Person) -> Regard {
   claim (result == :inferior) == (Int(other.rank) > Int(@rank))
+  claim (result == :idol) == (@idols.has(other.id) and Int(other.rank) <= Int(@rank))
 
   if @rank.is_above(other.rank) { return :inferior }
   if @idols.has(other.id) { return :idol }
