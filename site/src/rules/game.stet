@@ -1,10 +1,10 @@
 // A season. It follows from a seed and the player's moves, with no other source of chance.
 import random { Rng }
 import ./accounts { Accounts, refund_for, rent }
-import ./ball { Ball }
+import ./ball { Ball, is_her_own, saw_truly }
 import ./city { PersonId }
 import ./looks { Look, all_looks }
-import ./market
+import ./market { has_only_sold, was_served }
 import ./moves { Move, Plan, Refusal }
 import ./register { Register, keeps_promises }
 import ./rivals
@@ -100,6 +100,9 @@ pub fn Game.play(edit self, move: Move) {
     @society.tastes[id] == was or (seen.size > 0 and @society.tastes[id] == was.after_seeing(seen))
   }
 
+  // Every ball follows a day's shopping, and everyone attends it.
+  claim if move is :open_ball and not old @is_over() { has_held_ball(old self, self) }
+
   // The house never spends money that it doesn't have.
   claim if move is not :open_ball and old @cash >= 0 { @cash >= 0 }
 
@@ -123,7 +126,26 @@ pub fn Game.play(edit self, move: Move) {
   }
 }
 
+// Everyone was served, came in the gown that she then owned, and was moved by what she saw.
+spec fn has_held_ball(before: Game, after: Game) -> Bool {
+  (people, tastes) = (before.society.people, before.society.tastes)
+  evening = before.after_shopping()
+  ball = after.society.last_ball
+  keeps_promises(before.register.editions, evening.editions)
+    and has_only_sold(before.register, evening)
+    and keeps_promises(evening.editions, after.register.editions)
+    and identical(after.society.people, people)
+    and every id: PersonId {
+      was_served(before.register, evening, id, people[id], tastes[id])
+        and is_her_own(ball.outfits[id], id, evening, before.rng)
+        and saw_truly(people[id], ball.sightings[id], people, ball.outfits)
+        and after.society.tastes[id] == tastes[id].after_seeing(ball.sightings[id])
+    }
+}
+
 fn Game.hold_ball(edit self) {
+  claim has_held_ball(old self, self)
+
   market.open_shops(edit @register, @society.people, @society.tastes)
   @society.attend(Ball.hold(@society.people, @register, edit @rng))
   @register.burst_all()
@@ -138,14 +160,17 @@ fn Game.settle_accounts(edit self) {
   @gifts_left = gifts_per_ball
 }
 
+// The register as it would stand this evening, if the shops opened now.
+fn Game.after_shopping(self) -> Register {
+  var register = copy @register
+  market.open_shops(edit register, @society.people, @society.tastes)
+  register
+}
+
 // Who would buy from which edition if the shops opened now.
 pub fn Game.orders(self) -> Map<PersonId, Int> {
-  var register = copy @register
-
-  market.open_shops(edit register, @society.people, @society.tastes)
-
   var orders = Map<PersonId, Int>()
-  for buyer, gown in register.gowns {
+  for buyer, gown in @after_shopping().gowns {
     if gown.paid > 0 { orders[buyer] = gown.edition }
   }
 

@@ -67,6 +67,11 @@ pub fn Register.new() -> Register { Register {} }
 
 // The ids of the editions that a house has on sale, oldest first.
 pub fn Register.window(self, maker: Maker) -> List<Int> {
+  claim every id: Int {
+    result.has(id)
+      == (@editions.get(id) is some(edition) and edition.maker == maker and edition.is_on_sale())
+  }
+
   var ids = List<Int>()
   for id, edition in @editions {
     if edition.maker == maker and edition.is_on_sale() { ids.push(id) }

@@ -2,21 +2,41 @@
 import random { Rng }
 import ./city { grandest_rank_for }
 import ./looks { Look, all_looks }
-import ./register { Maker, Price, Register }
+import ./register { Maker, Price, Register, keeps_promises }
 import ./soap { Design }
 import ./society { Society }
 
 // The copyist takes notice once this many people crave one look.
 pub const worth_copying = 60
 
+// A rival leaves the player's editions alone, and makes no gown but a gift from a new edition.
+pub spec fn plays_fair(before: Register, after: Register) -> Bool {
+  keeps_promises(before.editions, after.editions)
+    and (every id, now in after.editions {
+      if before.editions.get(id) is some(was) {
+        now.owners.size == was.owners.size and (was.maker != :house or identical(now, was))
+      } else {
+        now.maker != :house
+      }
+    })
+    and every holder, gown in after.gowns {
+      before.gowns.get(holder) == gown or (gown.edition >= before.editions.size and gown.paid == 0)
+    }
+}
+
 // The rivals move first, so the player always sees what she's up against.
 pub fn dress_windows(edit register: Register, society: Society, edit rng: Rng) {
+  claim plays_fair(old register, register)
+
   for maker in [Maker.couturier, Maker.copyist] { mark_down(edit register, maker, society) }
   if register.window(:couturier).is_empty() { launch(edit register, society, edit rng) }
   if register.window(:copyist).size < 2 { imitate(edit register, society) }
 }
 
 fn mark_down(edit register: Register, maker: Maker, society: Society) {
+  proved require maker != :house
+  claim plays_fair(old register, register)
+
   for id in register.window(maker) {
     match asking_price(maker, society, register.editions[id].design.look) {
       some(price) => register.reprice(id, price)
@@ -40,6 +60,8 @@ fn asking_price(maker: Maker, society: Society, look: Look) -> Price? {
 // The couturier gives a fine look that nobody has tired of to the most admired people who'll wear
 // it.
 fn launch(edit register: Register, society: Society, edit rng: Rng) {
+  claim plays_fair(old register, register)
+
   unspoilt = all_looks.filter(
     look => grandest_rank_for(look).is_above(:gentry) and society.count(look, :dropped) == 0
   )
@@ -50,6 +72,8 @@ fn launch(edit register: Register, society: Society, edit rng: Rng) {
 }
 
 fn imitate(edit register: Register, society: Society) {
+  claim plays_fair(old register, register)
+
   copied = register.window(:copyist).map(id => register.editions[id].design.look)
   others = all_looks.filter(look => not copied.has(look))
   look = others.max_by(look => society.count(look, :craves)) else return
