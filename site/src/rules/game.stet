@@ -6,7 +6,7 @@ import ./city { PersonId }
 import ./looks { Look, all_looks }
 import ./market { has_only_sold, was_served }
 import ./moves { Move, Plan, Refusal }
-import ./register { Register, keeps_promises }
+import ./register { Gown, Register, keeps_promises }
 import ./rivals
 import ./soap { Recipe }
 import ./society { Society }
@@ -34,6 +34,19 @@ pub type Game {
   rng: Rng,
 }
   claim 0 <= @gifts_left <= gifts_per_ball
+  // Nobody ever has a gown that was blown for the last ball.
+  claim every worn in @society.last_ball.outfits {
+    if worn is some(outfit) { is_spent(outfit.gown, @register) }
+  }
+
+// Its number has been used up, and nobody holds it.
+spec fn is_spent(gown: Gown, register: Register) -> Bool {
+  register.editions.get(gown.edition) is some(edition)
+    and gown.number <= edition.owners.size
+    and every _, held in register.gowns {
+      held.edition != gown.edition or held.number != gown.number
+    }
+}
 
 pub fn Game.new(seed: Int) -> Game {
   var rng = random.new(seed)
@@ -103,6 +116,11 @@ pub fn Game.play(edit self, move: Move) {
   // Every ball follows a day's shopping, and everyone attends it.
   claim if move is :open_ball and not old @is_over() { has_held_ball(old self, self) }
 
+  // No gown outlasts its ball.
+  claim if move is :open_ball and not old @is_over() {
+    has_only_new_gifts(old @register, @register)
+  }
+
   // The house never spends money that it doesn't have.
   claim if move is not :open_ball and old @cash >= 0 { @cash >= 0 }
 
@@ -143,8 +161,18 @@ spec fn has_held_ball(before: Game, after: Game) -> Bool {
     }
 }
 
+// Any gown that someone has is a rival's gift, from an edition that didn't exist before.
+spec fn has_only_new_gifts(before: Register, after: Register) -> Bool {
+  every _, gown in after.gowns {
+    gown.edition >= before.editions.size
+      and after.editions[gown.edition].maker != :house
+      and gown.paid == 0
+  }
+}
+
 fn Game.hold_ball(edit self) {
   claim has_held_ball(old self, self)
+  claim has_only_new_gifts(old @register, @register)
 
   market.open_shops(edit @register, @society.people, @society.tastes)
   @society.attend(Ball.hold(@society.people, @register, edit @rng))

@@ -127,7 +127,7 @@ pub fn Register.issue(edit self, id: Int, owner: PersonId, paid: Int) -> Bool {
 
 // No bubble outlasts the night.
 pub fn Register.burst_all(edit self) {
-  claim identical(@editions, old @editions)
+  claim @gowns.is_empty() and identical(@editions, old @editions)
 
   @gowns = Map()
 }
