@@ -1,13 +1,14 @@
 // A season. It follows from a seed and the player's moves, with no other source of chance.
 import random { Rng }
 import ./accounts { Accounts, refund_for, rent }
-import ./ball { Ball, is_her_own, saw_truly }
+import ./ball { Ball }
 import ./city { PersonId }
 import ./looks { Look, all_looks }
-import ./market { has_only_sold, was_served }
+import ./market
 import ./moves { Move, Plan, Refusal }
-import ./register { Gown, Register, keeps_promises }
+import ./register { Register, keeps_promises }
 import ./rivals
+import ./rulebook { allows, has_held_ball, has_made, is_spent }
 import ./soap { Recipe }
 import ./society { Society }
 import ./taste { indifference }
@@ -39,15 +40,6 @@ pub type Game {
     if worn is some(outfit) { is_spent(outfit.gown, @register) }
   }
 
-// Its number has been used up, and nobody holds it.
-spec fn is_spent(gown: Gown, register: Register) -> Bool {
-  register.editions.get(gown.edition) is some(edition)
-    and gown.number <= edition.owners.size
-    and every _, held in register.gowns {
-      held.edition != gown.edition or held.number != gown.number
-    }
-}
-
 pub fn Game.new(seed: Int) -> Game {
   var rng = random.new(seed)
   var game = Game { society: Society(edit rng), register: Register(), rng }
@@ -67,6 +59,8 @@ pub fn Game.can_make(self, look: Look) -> Bool {
 
 // Why a move can't be made now, or none if it can.
 pub fn Game.refusal(self, move: Move) -> Refusal? {
+  claim (result is none) == allows(self, move)
+
   if @is_over() { return :season_over }
   match move {
     :learn(recipe) if @knows(recipe) => :already_known
@@ -99,26 +93,26 @@ fn Game.refusal_of_gift(self, id: Int, person: PersonId) -> Refusal? {
   if @gifts_left == 0 { :no_gifts_left } else { none }
 }
 
-// A move that's refused does nothing.
 pub fn Game.play(edit self, move: Move) {
+  // A move that's refused does nothing, and any other does just what it says.
+  claim if allows(old self, move) {
+    has_made(move, old self, self, old @rng)
+  } else {
+    identical(self, old self)
+  }
+
   claim keeps_promises(old @register.editions, @register.editions)
 
-  // No announcement, price or gift changes a taste until it's seen at a ball.
-  claim if move is not :open_ball { identical(@society, old @society) }
+  // No announcement, price or gift throws the dice, or changes a taste until it's seen at a ball.
+  claim if move is not :open_ball {
+    identical(@society, old @society) and @rng == old @rng and @history == old @history
+  }
 
   // At a ball, a taste is changed only by what that person saw, and not at all if she saw nothing.
   claim every id: PersonId {
     spec was = (old @society).tastes[id]
     spec seen = @society.last_ball.sightings[id]
     @society.tastes[id] == was or (seen.size > 0 and @society.tastes[id] == was.after_seeing(seen))
-  }
-
-  // Every ball follows a day's shopping, and everyone attends it.
-  claim if move is :open_ball and not old @is_over() { has_held_ball(old self, self) }
-
-  // No gown outlasts its ball.
-  claim if move is :open_ball and not old @is_over() {
-    has_only_new_gifts(old @register, @register)
   }
 
   // The house never spends money that it doesn't have.
@@ -144,35 +138,8 @@ pub fn Game.play(edit self, move: Move) {
   }
 }
 
-// Everyone was served, came in the gown that she then owned, and was moved by what she saw.
-spec fn has_held_ball(before: Game, after: Game) -> Bool {
-  (people, tastes) = (before.society.people, before.society.tastes)
-  evening = before.after_shopping()
-  ball = after.society.last_ball
-  keeps_promises(before.register.editions, evening.editions)
-    and has_only_sold(before.register, evening)
-    and keeps_promises(evening.editions, after.register.editions)
-    and identical(after.society.people, people)
-    and every id: PersonId {
-      was_served(before.register, evening, id, people[id], tastes[id])
-        and is_her_own(ball.outfits[id], id, evening, before.rng)
-        and saw_truly(people[id], ball.sightings[id], people, ball.outfits)
-        and after.society.tastes[id] == tastes[id].after_seeing(ball.sightings[id])
-    }
-}
-
-// Any gown that someone has is a rival's gift, from an edition that didn't exist before.
-spec fn has_only_new_gifts(before: Register, after: Register) -> Bool {
-  every _, gown in after.gowns {
-    gown.edition >= before.editions.size
-      and after.editions[gown.edition].maker != :house
-      and gown.paid == 0
-  }
-}
-
 fn Game.hold_ball(edit self) {
-  claim has_held_ball(old self, self)
-  claim has_only_new_gifts(old @register, @register)
+  claim has_held_ball(old self, self, old @rng)
 
   market.open_shops(edit @register, @society.people, @society.tastes)
   @society.attend(Ball.hold(@society.people, @register, edit @rng))
@@ -189,7 +156,7 @@ fn Game.settle_accounts(edit self) {
 }
 
 // The register as it would stand this evening, if the shops opened now.
-fn Game.after_shopping(self) -> Register {
+pub fn Game.after_shopping(self) -> Register {
   var register = copy @register
   market.open_shops(edit register, @society.people, @society.tastes)
   register

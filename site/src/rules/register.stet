@@ -72,6 +72,8 @@ pub fn Register.window(self, maker: Maker) -> List<Int> {
       == (@editions.get(id) is some(edition) and edition.maker == maker and edition.is_on_sale())
   }
 
+  claim result.size == @editions.count(edition => edition.maker == maker and edition.is_on_sale())
+
   var ids = List<Int>()
   for id, edition in @editions {
     if edition.maker == maker and edition.is_on_sale() { ids.push(id) }

@@ -2,26 +2,29 @@
 import random { Rng }
 import ./city { grandest_rank_for }
 import ./looks { Look, all_looks }
-import ./register { Maker, Price, Register, keeps_promises }
+import ./register { Edition, Maker, Price, Register, keeps_promises }
 import ./soap { Design }
 import ./society { Society }
 
 // The copyist takes notice once this many people crave one look.
 pub const worth_copying = 60
 
-// A rival leaves the player's editions alone, and makes no gown but a gift from a new edition.
-pub spec fn plays_fair(before: Register, after: Register) -> Bool {
-  keeps_promises(before.editions, after.editions)
-    and (every id, now in after.editions {
-      if before.editions.get(id) is some(was) {
-        now.owners.size == was.owners.size and (was.maker != :house or identical(now, was))
-      } else {
-        now.maker != :house
-      }
-    })
-    and every holder, gown in after.gowns {
-      before.gowns.get(holder) == gown or (gown.edition >= before.editions.size and gown.paid == 0)
+// The only gowns that a rival makes overnight are gifts, from a new edition.
+spec fn plays_fair(before: Register, after: Register) -> Bool {
+  leaves_house_alone(before.editions, after.editions) and every holder, gown in after.gowns {
+    before.gowns.get(holder) == gown or (gown.edition >= before.editions.size and gown.paid == 0)
+  }
+}
+
+// The player's editions are as they were, and no older edition has lost any stock.
+pub spec fn leaves_house_alone(before: [Edition], after: [Edition]) -> Bool {
+  keeps_promises(before, after) and every id, now in after {
+    if before.get(id) is some(was) {
+      now.owners.size == was.owners.size and (was.maker != :house or identical(now, was))
+    } else {
+      now.maker != :house
     }
+  }
 }
 
 // The rivals move first, so the player always sees what she's up against.
