@@ -1,5 +1,6 @@
 // What the house makes from one ball.
 import ./ball { Outfit }
+import ./soap { hours_until_ball }
 
 pub const rent = 60
 
@@ -14,14 +15,40 @@ pub fn refund_for(paid: Int) -> Int {
 }
 
 pub fn Accounts.of(outfits: [Outfit?]) -> Accounts {
-  ours = outfits.filter_map(outfit => outfit).filter(outfit => outfit.maker == :house)
-  burst = ours.filter(outfit => not outfit.has_lasted())
-  Accounts {
-    sold: ours.count(outfit => outfit.gown.paid > 0),
-    takings: ours.sum(outfit => outfit.gown.paid),
-    burst: burst.size,
-    refunds: burst.sum(outfit => refund_for(outfit.gown.paid)),
+  claim is_true_account(result, outfits)
+  claim result.refunds <= result.takings
+
+  var night = Accounts {}
+  for at, worn in outfits {
+    invariant is_true_account(night, outfits[..at]) and night.refunds <= night.takings
+
+    outfit = worn else continue
+    if outfit.maker != :house { continue }
+    if outfit.gown.paid > 0 { night.sold += 1 }
+    night.takings += outfit.gown.paid
+    if not outfit.has_lasted() {
+      night.burst += 1
+      night.refunds += refund_for(outfit.gown.paid)
+    }
   }
+
+  night
 }
 
 pub fn Accounts.net(self) -> Int { @takings - @refunds - rent }
+
+pub spec fn is_true_account(night: Accounts, outfits: [Outfit?]) -> Bool {
+  night.sold == outfits.count(worn => paid_to_house(worn) > 0)
+    and night.takings == outfits.sum(paid_to_house)
+    and night.burst == outfits.count(is_our_burst)
+    and night.refunds
+      == outfits.sum(worn => if is_our_burst(worn) { paid_to_house(worn) / 2 } else { 0 })
+}
+
+spec fn paid_to_house(worn: Outfit?) -> Int {
+  if worn is some(outfit) and outfit.maker == :house { outfit.gown.paid } else { 0 }
+}
+
+spec fn is_our_burst(worn: Outfit?) -> Bool {
+  worn is some(outfit) and outfit.maker == :house and outfit.lifetime < hours_until_ball
+}

@@ -8,7 +8,7 @@ import ./market
 import ./moves { Move, Plan, Refusal }
 import ./register { Register, keeps_promises }
 import ./rivals
-import ./rulebook { allows, has_held_ball, has_made, is_spent }
+import ./rulebook { allows, has_held_ball, has_made, has_paid_for, is_spent }
 import ./soap { Recipe }
 import ./society { Society }
 import ./taste { indifference }
@@ -115,8 +115,13 @@ pub fn Game.play(edit self, move: Move) {
     @society.tastes[id] == was or (seen.size > 0 and @society.tastes[id] == was.after_seeing(seen))
   }
 
+  claim if allows(old self, move) { has_paid_for(move, old self, self) }
+
   // The house never spends money that it doesn't have.
   claim if move is not :open_ball and old @cash >= 0 { @cash >= 0 }
+
+  // Only a ball brings money in, and however many gowns burst, it never costs more than the rent.
+  claim if move is :open_ball { @cash >= old @cash - rent } else { @cash <= old @cash }
 
   if @refusal(move) is not none { return }
   match move {

@@ -11,6 +11,7 @@ pub table Maker | label: Str {
 }
 
 pub type Price = Int where 1 <= it <= 999
+pub type Payment = Int where it >= 0
 pub type EditionSize = Int where 1 <= it <= 200
 
 // An edition no larger than this turns more heads.
@@ -30,7 +31,7 @@ pub fn Edition.left(self) -> Int { @size - @owners.size }
 pub fn Edition.is_on_sale(self) -> Bool { not @is_withdrawn and @left() > 0 }
 
 // `edition` is a position in the register. Nothing is paid for a gift.
-pub data Gown { edition: Int, number: Int, paid: Int }
+pub data Gown { edition: Int, number: Int, paid: Payment }
 
 pub type Register {
   pub readonly editions: List<Edition> = [],
@@ -116,7 +117,7 @@ pub fn Register.withdraw(edit self, id: Int) {
 }
 
 // Makes an edition's next gown, unless there are none left or she has a gown already.
-pub fn Register.issue(edit self, id: Int, owner: PersonId, paid: Int) -> Bool {
+pub fn Register.issue(edit self, id: Int, owner: PersonId, paid: Payment) -> Bool {
   require 0 <= id < @editions.size
   claim result == old (@editions[id].is_on_sale() and not @gowns.has(owner))
   claim keeps_promises(old @editions, @editions)

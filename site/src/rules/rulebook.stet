@@ -1,11 +1,12 @@
 // What the claims in game.stet mean. None of this runs. It says again what the code does on
 // purpose, so that a slip in either one fails the proof.
 import random { Rng }
+import ./accounts { is_true_account, rent }
 import ./ball { is_her_own, saw_truly }
 import ./city { PersonId }
 import ./game { Game, gifts_per_ball, season_length, window_size }
 import ./market { has_only_sold, was_served }
-import ./moves { Move, Plan }
+import ./moves { Move, Plan, wand_fee }
 import ./register { Edition, Gown, Register, keeps_promises }
 import ./rivals { leaves_house_alone }
 import ./soap { Recipe }
@@ -16,7 +17,7 @@ pub spec fn allows(game: Game, move: Move) -> Bool {
   if game.cash < 0 or game.ledger.size >= season_length { return false }
   editions = game.register.editions
   match move {
-    :learn(recipe) => not game.knows(recipe) and recipe.price() <= game.cash
+    :learn(recipe) => not game.knows(recipe) and price_of(recipe) <= game.cash
     :announce(plan) => may_announce(game, plan)
     :reprice(id, _) | :withdraw(id) => editions.get(id) is some(edition) and is_in_window(edition)
     :give(id, person) => editions.get(id) is some(edition) and may_give(game, edition, person)
@@ -33,7 +34,7 @@ spec fn may_announce(game: Game, plan: Plan) -> Bool {
   game.knows(:shape(look.shape))
     and game.knows(:sheen(look.sheen))
     and game.knows(:soap(plan.design.soap))
-    and plan.cost() <= game.cash
+    and cost_of(plan) <= game.cash
     and editions.count(is_in_window) < window_size
     and every edition in editions {
       if is_in_window(edition) { edition.design.look != look }
@@ -124,6 +125,37 @@ spec fn has_only_new_gifts(before: Register, after: Register) -> Bool {
       and after.editions[gown.edition].maker != :house
       and gown.paid == 0
   }
+}
+
+// The purse moves by just what was spent, or at a ball by the takings, less refunds and rent.
+pub spec fn has_paid_for(move: Move, before: Game, after: Game) -> Bool {
+  if move is :open_ball {
+    night = after.ledger.last() else return false
+    return after.ledger == before.ledger + [night]
+      and is_true_account(night, after.society.last_ball.outfits)
+      and after.cash == before.cash + night.takings - night.refunds - rent
+  }
+
+  spent = match move {
+    :learn(recipe) => price_of(recipe)
+    :announce(plan) => cost_of(plan)
+    else => 0
+  }
+
+  after.cash == before.cash - spent and after.ledger == before.ledger
+}
+
+spec fn price_of(recipe: Recipe) -> Int {
+  match recipe {
+    :shape(shape) => shape.recipe_price
+    :sheen(sheen) => sheen.recipe_price
+    :soap(soap) => soap.recipe_price
+  }
+}
+
+spec fn cost_of(plan: Plan) -> Int {
+  look = plan.design.look
+  wand_fee + plan.size * (look.shape.cost + look.sheen.cost + plan.design.soap.cost)
 }
 
 // Its number has been used up, and nobody holds it.
