@@ -3,23 +3,64 @@
 import json { Json }
 import ./game { Game }
 import ./moves { Move }
+import ./register { Price }
 
 pub data Diary { seed: Int, moves: List<Move> = [] }
 pub Diary is Json
 
 pub fn Diary.replay(self) -> Game {
+  claim identical(replayed(@seed, @moves), some(result))
+
   var game = Game(@seed)
-  for move in @moves { game.play(move) }
+  for at, move in @moves {
+    invariant identical(replayed(@seed, @moves[..at]), some(game))
+
+    game.play(move)
+  }
+
   game
+}
+
+// The game that these moves lead to. It's none only if one of them panics.
+pub spec fn replayed(seed: Int, moves: [Move]) -> Game? {
+  last = moves.last() else return opened(seed)
+  played(try replayed(seed, moves[..moves.size - 1]), last)
+}
+
+// A proof can't call code that edits its argument, or that may panic, except through these two.
+fn opened(seed: Int) -> Game? { Game(seed) }
+
+fn played(game: Game, move: Move) -> Game? {
+  var after = game
+  after.play(move)
+  after
 }
 
 // Dragging a price makes many moves in a row, and only the last of them is kept.
 pub fn Diary.record(edit self, move: Move) {
-  if move is :reprice(id, _) and @moves.last() is some(:reprice(previous, _)) and id == previous {
+  claim @seed == old @seed
+
+  // Whether or not it's merged, the diary leads to the game in which the move was played.
+  claim if replayed(@seed, old @moves) is some(game) and played(game, move) is some(after) {
+    identical(replayed(@seed, @moves), some(after))
+  }
+
+  if move is :reprice(id, price)
+      and @moves.last() is some(:reprice(previous, passing))
+      and id == previous {
     _ = @moves.pop()
+    proof last_price_wins(replayed(@seed, @moves), id, passing, price)
   }
 
   @moves.push(move)
+}
+
+proof fn last_price_wins(start: Game?, id: Int, passing: Price, price: Price) {
+  claim if start is some(game)
+      and played(game, :reprice(id, passing)) is some(between)
+      and played(between, :reprice(id, price)) is some(after) {
+    identical(played(game, :reprice(id, price)), some(after))
+  }
 }
 
 // A ball can't be taken back, but whatever was done since can.
@@ -27,6 +68,12 @@ pub fn Diary.can_undo(self) -> Bool { @moves.last() is some(move) and move is no
 
 pub fn Diary.undo(edit self) {
   claim @moves.count(move => move is :open_ball) == old @moves.count(move => move is :open_ball)
+  claim @seed == old @seed
+  claim if old @moves.last() is some(last) and last is not :open_ball {
+    @moves + [last] == old @moves
+  } else {
+    @moves == old @moves
+  }
 
   if @can_undo() { _ = @moves.pop() }
 }
