@@ -5,39 +5,30 @@ import ./draw/pen { prefers_stillness }
 import ./rules/diary { Diary }
 import ./rules/game { Game }
 import ./rules/moves { Move }
+import ./rules/playthrough { Playthrough }
 
 live saved = storage.slot("season", Diary { seed: 0 }, on.outside_change: follow_other_tab())
 
 // The page has its own copy, so that play goes on in a browser that can't save.
-var diary: Diary = @saved.found else new_diary()
+var playthrough = Playthrough(@saved.found else new_diary())
 
-// What the diary replays to, leaving out a ball that's still being shown.
-pub var game: Game = @diary.replay()
-
-// While a ball is being shown, this is the game as it will be afterward.
-pub var outcome: Game? = none
+pub live game: Game = @playthrough.game
+pub live outcome: Game? = @playthrough.outcome
 pub var seconds_into_ball = 0.0
 pub live is_at_ball = @outcome is not none
 
-pub live seed = @diary.seed
+pub live seed = @playthrough.diary.seed
 pub live orders = @game.orders()
-pub live can_undo = @diary.can_undo()
+pub live can_undo = @playthrough.diary.can_undo()
 
 fn new_diary() -> Diary { Diary { seed: Random.below(1_000_000) } }
 
 // A ball is saved before it's shown, so a reload can't take back bad luck.
 pub fn play(move: Move) {
-  if @is_at_ball or @game.refusal(move) is not none { return }
-  @diary.record(move)
-  @saved.set(@diary)
-  if move is :open_ball and not prefers_stillness() { begin_ball() } else { @game.play(move) }
-}
-
-fn begin_ball() {
-  var after = copy @game
-  after.play(:open_ball)
-  @outcome = after
+  if not @playthrough.play(move) { return }
+  @saved.set(@playthrough.diary)
   @seconds_into_ball = 0.0
+  if move is :open_ball and prefers_stillness() { end_ball() }
 }
 
 task show_ball {
@@ -52,26 +43,18 @@ task show_ball {
   end_ball()
 }
 
-pub fn end_ball() { @game = @outcome.take() else return }
+pub fn end_ball() { @playthrough.end_ball() }
 
 pub fn undo() {
-  @diary.undo()
-  @saved.set(@diary)
-  replay()
+  @playthrough.undo()
+  @saved.set(@playthrough.diary)
 }
 
 pub fn start_again() {
-  @diary = new_diary()
-  @saved.set(@diary)
-  replay()
+  @playthrough = Playthrough(new_diary())
+  @saved.set(@playthrough.diary)
 }
 
 fn follow_other_tab() {
-  @diary = @saved.found else return
-  replay()
-}
-
-fn replay() {
-  @outcome = none
-  @game = @diary.replay()
+  if @saved.found is some(diary) { @playthrough = Playthrough(diary) }
 }

@@ -30,7 +30,7 @@ pub spec fn replayed(seed: Int, moves: [Move]) -> Game? {
 // A proof can't call code that edits its argument, or that may panic, except through these two.
 fn opened(seed: Int) -> Game? { Game(seed) }
 
-fn played(game: Game, move: Move) -> Game? {
+pub fn played(game: Game, move: Move) -> Game? {
   var after = game
   after.play(move)
   after
