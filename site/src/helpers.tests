@@ -8,11 +8,23 @@ import ./rules/soap { Design }
 
 // Opens the page on the city of seed 1, after these moves.
 pub fn open_season(moves: List<Move>) -> BrowserTab {
+  tab = blank_tab()
+  tab.store(:local, "season", json.encode(Diary { seed: 1, moves }))
+  tab.visit("/")
+  tab
+}
+
+// Opens the page on whatever is saved.
+pub fn open_another_tab() -> BrowserTab {
+  tab = blank_tab()
+  tab.visit("/")
+  tab
+}
+
+fn blank_tab() -> BrowserTab {
   tab = open_blank_tab()
   tab.set_frame_rate(4)
   tab.resize(1440, 900)
-  tab.store(:local, "season", json.encode(Diary { seed: 1, moves }))
-  tab.visit("/")
   tab
 }
 

@@ -1,5 +1,5 @@
-import test_tabs { open_tab }
-import ./helpers { open_season, text_of }
+import test_tabs { open_tab, wait }
+import ./helpers { launch, open_another_tab, open_season, text_of }
 
 with test_tabs
 
@@ -28,6 +28,26 @@ test "two tabs play the same season" {
   first.click("Absinthe")
   first.click("Buy the Absinthe recipe for £300")
   expect text_of(first, "#purse") == "£0" and text_of(second, "#purse") == "£0"
+}
+
+test "a move in another tab ends this tab's ball, and isn't overwritten by it" {
+  first = open_season(launch())
+  second = open_another_tab()
+  first.click("Open the ball")
+  second.type("Price of Rose Bell", "70")
+  expect not first.is_visible("Skip to morning")
+  wait(8s)
+  expect first.value("Price of Rose Bell") == "70" and text_of(first, "#purse") == "£420"
+}
+
+test "one Undo takes back a whole run of prices, even across a reload" {
+  tab = open_season(launch())
+  tab.type("Price of Rose Bell", "70")
+  tab.reload()
+  tab.type("Price of Rose Bell", "45")
+  tab.click("Undo")
+  tab.reload()
+  expect tab.value("Price of Rose Bell") == "30" and text_of(tab, ".stock") == "17 of 20 left"
 }
 
 test "a new season is started only once that's confirmed" {
