@@ -1,5 +1,7 @@
 // Whole seasons, to check that the rules add up to the game that the brief describes.
+import json
 import random
+import ./diary { Diary }
 import ./game { Game, season_length }
 import ./looks { all_looks }
 import ./moves { Move }
@@ -58,6 +60,13 @@ test "a season follows from its seed and its moves" {
   expect again.cash == player.game.cash and again.history == player.game.history
 }
 
+// If this fails, then seasons that people have already saved will load differently.
+test "a whole saved season ends as it always has" {
+  text = json.encode(Diary { seed: 1, moves: play_season(1, season_length).moves })
+  game = json.decode<Diary>(text).replay()
+  expect game.is_over() and game.cash == 25_528
+}
+
 // The sensible player's moves, and then some careless ones.
 fn muddle(edit player: Player, edit rng: random.Rng) {
   player.prepare()
@@ -102,6 +111,25 @@ fn check_shopping(before: Game, after: Game) {
   }
 }
 
+// The order book foretold each sale, the chart counts who craves what, and the books balance.
+fn check_figures(before: Game, after: Game) {
+  (orders, society) = (before.orders(), after.society)
+  var earned = -60
+  for person in society.people {
+    outfit = society.last_ball.outfits[person.id]
+    is_gift = before.register.gowns.has(person.id)
+    expect orders.get(person.id) == if is_gift { none } else { outfit?.gown.edition }
+    if outfit is some(worn) and worn.maker == :house {
+      earned += if worn.lifetime >= 8 { worn.gown.paid } else { worn.gown.paid.ceil_div(2) }
+    }
+  }
+
+  expect after.cash == before.cash + earned
+  admirers =
+    all_looks.map(look => society.people.count(person => society.liking(person.id, look) >= 30))
+  expect after.history == before.history + [admirers]
+}
+
 test "in muddled seasons, everyone shops by the rule and sees her idols' gowns" {
   seed = each(10..14)
   var rng = random.new(seed)
@@ -111,6 +139,7 @@ test "in muddled seasons, everyone shops by the rule and sees her idols' gowns" 
     before = copy player.game
     player.attempt(:open_ball)
     check_shopping(before, player.game)
+    check_figures(before, player.game)
     expect before.risks_ruin() or not player.game.is_ruined()
 
     ball = player.game.society.last_ball

@@ -14,6 +14,8 @@ pub type Society {
   claim @tastes.size == population
 
 pub fn Society.new(edit rng: Rng) -> Society {
+  claim every taste in result.tastes { taste == Taste() }
+
   Society {
     people: populate(edit rng),
     tastes: List.filled(population, Taste()),

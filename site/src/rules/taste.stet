@@ -26,10 +26,16 @@ pub data Opinion {
   memory: Memory = :fresh,
 } where impression > disgust or memory == :dropped
 
+const no_opinion = Opinion {}
+
 pub type Taste { opinions: List<Opinion> }
   claim @opinions.size == look_count
 
-pub fn Taste.new() -> Taste { Taste { opinions: List.filled(look_count, Opinion {}) } }
+pub fn Taste.new() -> Taste {
+  claim every look: Look { result.of(look) == no_opinion }
+
+  Taste { opinions: List.filled(look_count, no_opinion) }
+}
 
 pub fn Taste.of(self, look: Look) -> Opinion { @opinions[look.index()] }
 
@@ -137,4 +143,17 @@ pub proof fn an_unseen_look_only_fades(taste: Taste, look: Look, sightings: [Sig
   spec before = taste.of(look).impression
   spec after = taste.after_seeing(sightings).of(look).impression
   claim 0 <= after <= before or before <= after <= 0
+}
+
+// Every opinion starts blank, so this carries from her first ball to her last.
+pub proof fn she_never_craves_a_look_unseen(
+  taste: Taste,
+  person: Person,
+  look: Look,
+  sightings: [Sighting],
+) {
+  require taste.of(look) == no_opinion
+  require sightings.all(sighting => sighting.look != look)
+  claim taste.liking(person, look) < craving
+  claim taste.after_seeing(sightings).of(look) == no_opinion
 }
