@@ -25,21 +25,33 @@ The season is saved in the browser as you play. Anything since the last ball can
 
 ## The rules, and what's proved
 
+The proofs cover every move in every game. They say nothing of a move that panics, or of what the
+page draws.
+
 **A taste changes only through gowns that the customer has seen.** It's proved that:
 
-- No announcement, price or gift changes any taste. A ball changes each one only by that person's
-  own list of sightings, and not at all if she saw nothing.
-- Each sighting is of a gown that its wearer owned, and that lasted until the ball.
+- No announcement, price or gift changes any taste. Every ball changes each one by exactly
+  that person's own sightings that night, and leaves it alone if she saw nothing.
+- Each sighting is of a gown that its wearer owned that night, and that lasted until the ball. It
+  has the gown's look and rarity, and says rightly whether the wearer is her idol or her inferior.
+- She sees every gown that her idols and her admirers arrive in.
 - Whoever sees a look on an inferior dislikes it afterward. Seeing it only on her idols never makes
   her like it less. Her impression of a look that she didn't see can only fade.
+- She starts with no opinion of a look, forms none without seeing it, and can't crave it till then.
 
-Who meets whom, whether a wearer counts as her idol or her inferior in a sighting, and how much
-each sighting moves her are only tested. So is the return of a forgotten look.
+How the city is made and numbered, who dances with whom, and how much each sighting moves her are
+only tested. So is the return of a forgotten look.
 
-**Buyers choose the look that they like best within their means.** It's proved that when the shops
-open, each buyer pays the marked price, can afford it, and leaves nothing affordable on sale that
-she likes better. Nobody goes without while something that she craves and can afford is left. The
-order in which people are served, ties, and that each ball uses this shopping are only tested.
+**Only gowns that survive get noticed.** It's proved that a gown lasts for its soap's hours, less
+its shape's strain, plus a throw of the game's dice that's made for it alone. The advertised odds
+are exactly the share of throws that are enough. No gown outlasts its ball: by morning, the only
+gowns are the rivals' new gifts. That the dice are fair, and differ each night, is only tested.
+
+**Buyers choose the look that they like best within their means.** It's proved that before every
+ball, each buyer craves what she buys, can afford it, and pays that morning's price for an edition
+that was on sale. Nothing affordable that she likes better is left over, or goes to someone after
+her in precedence, and nobody goes without while there's something that she craves and can afford.
+The shops change no price, withdraw nothing and lose no stock. How she breaks a tie is only tested.
 
 **Each gown has one owner.** It's proved that whoever has a gown is its registered owner, that no
 two people have the same one, and that no move changes a gown's owner.
@@ -47,12 +59,23 @@ two people have the same one, and that no move changes a gown's owner.
 **An edition never exceeds the number announced.** That's proved for every house, counting gifts
 and burst gowns, and so is that no move changes the number.
 
-It's also proved that no purchase overdraws the purse, and that Undo never removes a ball.
+**A move does just what it says.** It's proved exactly which moves are allowed, what each does to
+the editions, the gifts and the recipes, and that a refused one changes nothing. The rivals never
+touch the player's editions. The reason that's given for a refusal is only tested.
 
-Everything else is only tested: the accounts, the forecasts, the rivals, saving, and what the page
-shows. Tests play whole seasons and check each purchase against a plain model, and page tests read
-back the figures and some of both charts' pixels. The look of the gowns and of the ball's animation
-was checked only by eye.
+**The purse is exact.** It's proved to fall by just the price of a recipe or an edition, and to move
+at a ball by what the house's buyers paid, less half for each burst gown, less the rent. The ledger
+has those same figures. No purchase overdraws the purse, and no ball costs more than the rent.
+
+**The game agrees with its diary.** It's proved that a tab's game is always the one that its moves
+replay to, through merged prices and Undo. While a ball is being shown, the diary already has it,
+and no move is accepted. Undo takes back just the diary's last move, and never a ball. Writing the
+diary to the browser, reading it back and following another tab are only tested.
+
+Everything else is only tested: the opening position, the forecasts, the chart's counts, the rivals'
+choices, and what the page shows. Tests play whole seasons and check each purchase and figure against
+a plain model. Page tests play random sessions in two tabs, and read back the figures and some of
+both charts' pixels. The look of the gowns and of the ball's animation was checked only by eye.
 
 ## Where the brief was silent
 
@@ -63,19 +86,22 @@ was checked only by eye.
 - A customer buys at most one gown for a ball, and only a look that she craves. The highest in rank
   are served first. In a tie she takes the rarer edition, and then the cheaper.
 - A gift is refused by someone who dislikes its look, and whoever accepts one doesn't shop that day.
-- No gown outlasts its ball. One that bursts beforehand is half refunded, and isn't replaced.
+- No gown outlasts its ball. One that bursts beforehand is half refunded, rounded down, and isn't
+  replaced.
 - A look can have a new edition once its last has left the window, for the price of a new wand.
 
 ## The code
 
 All of it is in site/src.
 
-- rules/ is the game, with no vars or views. Start at game.stet.
+- rules/ is the game, with no vars or views. Start at game.stet. rulebook.stet spells out its
+  claims, and playthrough.stet ties a game to its diary.
 - draw/ paints the canvases, and views/ has the rest of the page.
 - season.stet keeps the game, and desk.stet what the player is looking at.
 
 A save is a seed and a list of moves, which are played again on loading. So changing a number in
-rules/ also changes any season that's under way.
+rules/ also changes any season that's under way. One test pins how a saved season ends, to
+warn of that.
 
 The page uses Stet's look, icons, dialog, toasts, tabs, tooltips, combobox, extra/data_table and
 extra/zoomable. It leaves out extra/panes, since the columns have nothing to gain from resizing and
