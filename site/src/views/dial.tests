@@ -1,5 +1,6 @@
-import test_tabs
-import ../helpers { launch, open_season, text_of }
+import random { Rng }
+import test_tabs { BrowserTab }
+import ../helpers { launch, open_another_tab, open_season, text_of }
 import ../rules/moves { Move }
 
 with test_tabs
@@ -28,4 +29,65 @@ test "a price's first digit can be replaced, even if a zero follows it" {
   tab.type(field, "105")
   for key in ["home", "delete", "2"] { tab.press(key) }
   expect tab.value(field) == "205"
+}
+
+// The field shows `text`. The gowns sell for that if it's a price, and otherwise for `former`.
+fn check_price(tab: BrowserTab, text: Str, former: Int) -> Int {
+  typed = text.to_int() else 0
+  is_price = 1 <= typed <= 999
+  price = if is_price { typed } else { former }
+  expect tab.value(field) == text and tab.is_visible(warning) == not is_price
+  expect text_of(tab, ".demand").contains("can pay £{price} ")
+  price
+}
+
+// Adds and deletes characters at both ends of the field, and returns the price that results.
+fn fumble(tab: BrowserTab, former: Int, edit rng: Rng) -> Int {
+  var text = "{former}", price = former
+  tab.focus(field)
+  for _ in 0..6 {
+    key = ["0", "0", "4", "7", ".", "o"][rng.below(6)]
+    (place, stroke, edited) = match rng.below(4) {
+      0 => ("home", key, "{key}{text}")
+      1 => ("end", key, "{text}{key}")
+      2 => ("home", "delete", "{text[min(1, text.size)..]}")
+      else => ("end", "backspace", "{text[..max(text.size - 1, 0)]}")
+    }
+
+    tab.press(place)
+    tab.press(stroke)
+    text = edited
+    price = check_price(tab, text, former)
+  }
+
+  price
+}
+
+type Ending = undo | slider | other_tab | reload | ball
+
+test "a price is what's typed or else what it was, and the field keeps up with the game" {
+  set_time_limit(180s)
+  var rng = random.new(each(1, 2))
+  (tab, other) = (open_season(launch()), open_another_tab())
+  var price = 30
+  for ending in Ending.all {
+    price = fumble(tab, price, edit rng)
+    match ending {
+      :undo => {
+        price = 30
+        tab.click("Undo")
+      }
+      :slider | :other_tab => {
+        price = 101 + rng.below(99)
+        (if ending == :slider { tab } else { other }).type("{field} slider", "{price}")
+      }
+      :reload => tab.reload()
+      :ball => {
+        tab.click("Open the ball")
+        tab.click("Skip to morning")
+      }
+    }
+
+    _ = check_price(tab, "{price}", price)
+  }
 }
