@@ -17,6 +17,9 @@ pub live outcome: Game? = @playthrough.outcome
 pub var seconds_into_ball = 0.0
 pub live is_at_ball = @outcome is not none
 
+// Goes up when Undo, a ball or another tab replaces the game, so that fields can start afresh.
+pub var revision = 0
+
 pub live seed = @playthrough.diary.seed
 pub live orders = @game.orders()
 pub live can_undo = @playthrough.diary.can_undo()
@@ -43,10 +46,14 @@ task show_ball {
   end_ball()
 }
 
-pub fn end_ball() { @playthrough.end_ball() }
+pub fn end_ball() {
+  @playthrough.end_ball()
+  @revision += 1
+}
 
 pub fn undo() {
   @playthrough.undo()
+  @revision += 1
   @saved.set(@playthrough.diary)
 }
 
@@ -56,5 +63,6 @@ pub fn start_again() {
 }
 
 fn follow_other_tab() {
-  if @saved.found is some(diary) { @playthrough = Playthrough(diary) }
+  @playthrough = Playthrough(@saved.found else return)
+  @revision += 1
 }

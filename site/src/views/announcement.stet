@@ -9,22 +9,12 @@ import ../rules/words { money }
 pub view Announcement(design: Design) {
   var size: EditionSize = 20
   var price: Price = 30
-  var has_size = true
-  var has_price = true
+  var is_size_mistyped = false
+  var is_price_mistyped = false
 
   live plan = Plan { design, size: @size, price: @price }
   live refusal = season.game.refusal(:announce(@plan))
   live buyers = season.game.first_day_sales(@plan)
-
-  fn set_size(typed: Int?) {
-    @has_size = typed is not none
-    @size = typed else return
-  }
-
-  fn set_price(typed: Int?) {
-    @has_price = typed is not none
-    @price = typed else return
-  }
 
   <form on.submit={season.play(:announce(@plan))}>
     <Dial
@@ -33,7 +23,8 @@ pub view Announcement(design: Design) {
       number={@size}
       usual={100}
       most={200}
-      on.turn={set_size(value)}
+      is_mistyped={edit @is_size_mistyped}
+      on.turn={@size = value}
     />
     <Dial
       label="Price £"
@@ -41,7 +32,8 @@ pub view Announcement(design: Design) {
       number={@price}
       usual={200}
       most={999}
-      on.turn={set_price(value)}
+      is_mistyped={edit @is_price_mistyped}
+      on.turn={@price = value}
     />
     <p id="forecast">
       if @refusal is some(refusal) {
@@ -56,7 +48,7 @@ pub view Announcement(design: Design) {
       }
     </p>
     <button
-      disabled={@refusal is not none or not @has_size or not @has_price}
+      disabled={@refusal is not none or @is_size_mistyped or @is_price_mistyped}
       data-tip="{money(wand_fee)} for the wand, and {money(design.cost())} for each gown"
     >
       "Announce {@size.with_noun("gown", "gowns")} for {money(@plan.cost())}"

@@ -1,20 +1,34 @@
 // A whole number that can be typed, or chosen with a slider.
 
-// The slider goes up to `usual`, and typing up to `most`. `on.turn` is sent none for anything that
-// isn't a number from 1 to `most`.
-pub view Dial(label: Str, name: Str, number: Int, usual: Int, most: Int, on.turn: Int?) {
-  // What's been typed, for as long as it isn't such a number.
-  var mistake: Text? = none
+// What's being typed, and the number from before the first key.
+data Draft { text: Text, former: Int }
+
+// The slider goes up to `usual`, and typing up to `most`. Each key turns the dial, so a mistake
+// turns it back to where it was, or "4o" would leave it at 4.
+pub view Dial(
+  label: Str,
+  name: Str,
+  number: Int,
+  usual: Int,
+  most: Int,
+  edit is_mistyped: Bool = false,
+  on.turn: Int,
+) {
+  var draft: Draft? = none
 
   fn enter(text: Str) {
-    valid: Int? = if text.trim().to_int() is some(typed) and 1 <= typed <= most {
-      typed
-    } else {
-      none
-    }
+    former = @draft?.former else number
+    typed = text.trim().to_int() else 0
+    @draft = Draft { text, former }
+    @is_mistyped = not (1 <= typed <= most)
+    meant = if @is_mistyped { former } else { typed }
+    if meant != number { on.turn(meant) }
+  }
 
-    @mistake = if valid is none { text } else { none }
-    on.turn(valid)
+  fn slide(chosen: Int) {
+    @draft = none
+    @is_mistyped = false
+    on.turn(chosen)
   }
 
   <div class="dial">
@@ -25,16 +39,17 @@ pub view Dial(label: Str, name: Str, number: Int, usual: Int, most: Int, on.turn
       min="1"
       max={usual}
       value={number}
-      on.input={enter("{value}")}
+      on.input={slide(value)}
     />
     <input
       inputmode="numeric"
       aria-label={name}
-      aria-invalid={@mistake is not none}
-      value={@mistake else "{number}"}
+      aria-invalid={@is_mistyped}
+      value={@draft?.text else "{number}"}
       on.input={enter(value)}
+      on.change={if not @is_mistyped { @draft = none }}
     />
-    if @mistake is not none {
+    if @is_mistyped {
       <small role="alert">"Give a whole number from 1 to {most}."</small>
     }
   </div>

@@ -59,12 +59,13 @@ view Offer(id: Int, edition: Edition) {
       </button>
     </header>
     <Dial
+      key={season.revision}
       label="Price £"
       name="Price of {@look.label()}"
       number={edition.price}
       usual={200}
       most={999}
-      on.turn={if value is some(price) { season.play(:reprice(id, price)) }}
+      on.turn={season.play(:reprice(id, value))}
     />
     <p class="demand">
       "{@means.size} crave it · {@means.count(most => most >= edition.price)} can pay {money(edition.price)} · "
