@@ -1,5 +1,5 @@
 import test_tabs { open_tab, wait }
-import ../helpers { launch, open_season, text_of }
+import ../helpers { launch, open_another_tab, open_season, text_of }
 import ../rules/moves { Move }
 
 with test_tabs
@@ -48,6 +48,16 @@ test "the player is warned before a ball that could ruin her" {
   expect tab.is_visible("Risk ruin?")
   tab.click("Cancel")
   expect text_of(tab, "#balls") == "10" and tab.is_visible("Open the ball")
+}
+
+test "risking ruin in one season doesn't open a ball in the next" {
+  tab = open_season(List.filled(10, Move.open_ball))
+  other = open_another_tab()
+  tab.click("Open the ball")
+  other.click("New season")
+  other.click("Start again")
+  tab.click("Risk it")
+  expect text_of(other, "#balls") == "20"
 }
 
 test "the help opens and closes" {
