@@ -1,5 +1,7 @@
+import json
 import test_tabs { open_tab, wait }
-import ../helpers { launch, open_another_tab, open_season, text_of }
+import ../helpers { first_edition, launch, open_another_tab, open_season, text_of }
+import ../rules/diary { Diary }
 import ../rules/moves { Move }
 
 with test_tabs
@@ -58,6 +60,33 @@ test "risking ruin in one season doesn't open a ball in the next" {
   other.click("Start again")
   tab.click("Risk it")
   expect text_of(other, "#balls") == "20"
+}
+
+// Every question that the page asks before a step that can't be undone.
+table Question | opener: Str     | yes: Str {
+  ruin         | "Open the ball" | "Risk it"
+  new_season   | "New season"    | "Start again"
+}
+
+type Meanwhile = nothing | move | new_city
+
+test "a yes is acted on just if the season is still the one that she was asked about" {
+  set_time_limit(120s)
+  question = Question.all[each(0..2)]
+  asked_about = Diary { seed: 1, moves: launch()[..1] + List.filled(8, Move.open_ball) }
+  latest = match Meanwhile.all[each(0..3)] {
+    :nothing => asked_about
+    :move => Diary { seed: 1, moves: asked_about.moves + [Move.withdraw(first_edition())] }
+    :new_city => Diary { seed: 2, moves: List.filled(9, Move.open_ball) }
+  }
+
+  tab = open_season(asked_about.moves)
+  tab.click(question.opener)
+  tab.store(:local, "season", json.encode(latest))
+  tab.click(question.yes)
+  is_stale = latest != asked_about
+  expect (tab.stored(:local, "season") == json.encode(latest)) == is_stale
+  expect tab.is_visible("The season has changed in another tab, so nothing was done.") == is_stale
 }
 
 test "the help opens and closes" {
