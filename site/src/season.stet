@@ -20,9 +20,10 @@ pub live is_at_ball = @outcome is not none
 // Goes up when Undo, a ball or another tab replaces the game, so that fields can start afresh.
 pub var revision = 0
 
-pub live seed = @playthrough.diary.seed
+pub live diary: Diary = @playthrough.diary
+pub live seed = @diary.seed
 pub live orders = @game.orders()
-pub live can_undo = @playthrough.diary.can_undo()
+pub live can_undo = @diary.can_undo()
 
 fn new_diary() -> Diary { Diary { seed: Random.below(1_000_000) } }
 

@@ -1,6 +1,7 @@
 // The top of the page: how the house stands, and the buttons for the whole season.
 import icons { Icon }
 import widgets/dialog
+import widgets/toasts
 import ../rules/accounts { rent }
 import ../rules/game { season_length }
 import ../season
@@ -61,14 +62,7 @@ fn open_ball(event: PointerEvent) {
   if season.game.risks_ruin() {
     detail =
       "Today's sales may not cover the {money(rent)} rent. If they don't, the house will close."
-    if not await dialog.confirm(
-      "Risk ruin?",
-      detail: detail,
-      accept: "Risk it",
-      is_destructive: true,
-    ) {
-      return
-    }
+    if not await confirm("Risk ruin?", detail, "Risk it") { return }
   }
 
   season.play(:open_ball)
@@ -77,12 +71,17 @@ fn open_ball(event: PointerEvent) {
 
 fn offer_new_season() {
   detail = "You'll start again in a new city, and this season will be lost."
-  if await dialog.confirm(
-    "Close the house?",
-    detail: detail,
-    accept: "Start again",
-    is_destructive: true,
-  ) {
-    season.start_again()
+  if await confirm("Close the house?", detail, "Start again") { season.start_again() }
+}
+
+// Another tab can play on while a question is open, and her yes is only for what she was shown.
+fn confirm(question: Str, detail: Str, yes: Str) -> Bool {
+  asked_about = copy season.diary
+  if not await dialog.confirm(question, detail: detail, accept: yes, is_destructive: true) {
+    return false
   }
+
+  if season.diary == asked_about { return true }
+  toasts.show("The season has changed in another tab, so nothing was done.")
+  false
 }
