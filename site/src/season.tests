@@ -1,4 +1,4 @@
-import test_tabs { open_tab, wait }
+import test_tabs { BrowserTab, css, open_tab, wait }
 import ./helpers { launch, open_another_tab, open_season, text_of }
 
 with test_tabs
@@ -12,6 +12,19 @@ test "a move outlasts a reload, and can still be undone" {
   expect text_of(tab, "#purse") == "£250"
   tab.click("Undo")
   expect text_of(tab, "#purse") == "£600"
+}
+
+// Cities are told apart by the card of their first lady.
+fn first_lady(tab: BrowserTab) -> Text {
+  for key in ["escape", "right"] { tab.press_in(css("#ballroom"), key) }
+  text_of(tab, "#card")
+}
+
+test "the first city outlasts a reload, before any move is made" {
+  tab = open_another_tab()
+  met = first_lady(tab)
+  tab.reload()
+  expect met.starts_with("Princess ") and first_lady(tab) == met
 }
 
 test "a ball can't be undone" {
