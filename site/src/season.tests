@@ -1,5 +1,6 @@
 import test_tabs { BrowserTab, css, open_tab, wait }
 import ./helpers { launch, open_another_tab, open_season, text_of }
+import ./rules/moves { Move }
 
 with test_tabs
 
@@ -25,6 +26,26 @@ test "the first city outlasts a reload, before any move is made" {
   met = first_lady(tab)
   tab.reload()
   expect met.starts_with("Princess ") and first_lady(tab) == met
+}
+
+test "however a city is reached, another tab finds the same one" {
+  set_time_limit(120s)
+  ways: List<List<Text>> = [
+    [],
+    ["Play again"],
+    ["Look around", "Open in a new city"],
+    ["Look around", "New season", "Start again"],
+  ]
+  clicks = ways[each(0..4)]
+  tab = if clicks.is_empty() {
+    open_another_tab()
+  } else {
+    open_season(List.filled(11, Move.open_ball))
+  }
+
+  for button in clicks { tab.click(button) }
+  met = first_lady(tab)
+  expect first_lady(open_another_tab()) == met and first_lady(tab) == met
 }
 
 test "a ball can't be undone" {
@@ -78,7 +99,7 @@ test "a save with impossible moves, or one that can't be read, does no harm" {
   expect text_of(tab, "#purse") == "£600"
   tab.store(:local, "season", "soap")
   tab.reload()
-  expect text_of(tab, "#purse") == "£600"
+  expect text_of(tab, "#purse") == "£600" and tab.stored(:local, "season") == "soap"
 }
 
 test "play goes on when the browser can't save" {
