@@ -27,6 +27,11 @@ pub live can_undo = @diary.can_undo()
 
 fn new_diary() -> Diary { Diary { seed: Random.below(1_000_000) } }
 
+// A save that can't be read may be another version's, so it's left alone until she makes a move.
+task save_first_city {
+  if @saved.found is none and not @saved.is_unreadable { @saved.set(@playthrough.diary) }
+}
+
 // A ball is saved before it's shown, so a reload can't take back bad luck.
 pub fn play(move: Move) {
   if not @playthrough.play(move) { return }
