@@ -1,4 +1,4 @@
-import test_tabs { BrowserTab, css }
+import test_tabs { BrowserTab, css, role }
 import ../draw/seating { spots }
 import ../helpers { game_after, launch, open_season, text_of }
 import ../rules/moves { Move }
@@ -98,4 +98,17 @@ test "the arrow keys go from one person to the next" {
 
   tab.press("escape")
   expect tab.count(css("#card")) == 0
+}
+
+test "the keyboard can find out whom she saw a gown on" {
+  moves = launch() + [Move.open_ball]
+  tab = open_season(moves)
+  society = game_after(moves).society
+  sighting = society.last_ball.sightings[48].last() else panic("she saw two gowns")
+  pick(tab, "Call on someone", "Delphine Gossamer")
+
+  // Her last sighting comes just before the window's first button.
+  tab.press_in(css(".offer button.plain"), "shift+tab")
+  test_tabs.wait(1s)
+  expect tab.texts(role(:tooltip)) == [society.people[sighting.wearer].name]
 }
