@@ -1,5 +1,6 @@
 import test_tabs { css, open_tab }
 import ./helpers { launch, open_season }
+import ./rules/moves { Move }
 
 with test_tabs
 
@@ -31,6 +32,17 @@ test "the page fits a phone, a tablet and a small laptop" {
   for width in [360, 768, 1130] {
     tab.resize(width, 800)
     expect not tab.overflows_horizontally(css("html"))
+  }
+}
+
+test "every tooltip is on something that takes the keyboard's focus" {
+  tab = open_season(launch() + [Move.open_ball])
+  tab.type("Call on someone", "Delphine Gossamer")
+  tab.press("enter")
+  expect tab.count(css("#card [data-tip]")) > 0
+  for leaf in ["Crazes", "Looks", "Ledger", "How to play"] {
+    tab.click(leaf)
+    expect tab.texts(css(`[data-tip]:not(button, [tabindex="0"])`)) == []
   }
 }
 
