@@ -40,7 +40,11 @@ pub view CallingCard(person: Person) {
       <ul>
         if @sightings.is_empty() { <li>"She saw no gowns, so her taste is as it was."</li> }
         for at, group in group_sightings(@sightings) key at {
-          <li class={group.regard.name} data-tip={group.wearers.map(name_of).join(", ")}>
+          <li
+            class={group.regard.name}
+            tabindex="0"
+            data-tip={group.wearers.map(name_of).join(", ")}
+          >
             "Saw {group.look.label()} on {describe(group.regard, group.wearers.size)}"
           </li>
         }
