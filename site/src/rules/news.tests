@@ -1,5 +1,7 @@
-import ./looks { Look }
+import ./looks { Look, all_looks }
+import ./moves { Plan }
 import ./player { play_season }
+import ./soap { Design }
 
 fn headline(before: Int, now: Int, is_remembered: Bool = false) -> Text? {
   headline_for(
@@ -25,4 +27,28 @@ test "the forewoman doesn't ask for a price below £1" {
   player.prepare()
   for id in player.game.register.window(:house) { player.attempt(:reprice(id, 1)) }
   expect not advice(player.game).ends_with("Try a lower price.")
+}
+
+test "she advises a lower price for a craved look just when one would sell it" {
+  var player = play_season(each(0..4), 0)
+  var advised = 0
+  for _ in 0..season_length - 2 {
+    player.prepare()
+    player.attempt(:open_ball)
+    for id in player.game.register.window(:house) { player.attempt(:withdraw(id)) }
+    for look in all_looks.filter(look => player.game.society.count(look, :craves) >= 5) {
+      plan = Plan { design: Design { look, soap: :suds }, size: 20, price: 999 }
+      if player.game.refusal(:announce(plan)) is not none { continue }
+      var game = copy player.game
+      game.play(:announce(plan))
+      is_advised = advice(game).ends_with("Try a lower price.")
+      advised += Int(is_advised)
+
+      game.play(:reprice(game.register.editions.size - 1, 1))
+      game.play(:open_ball)
+      expect is_advised == (game.ledger.last()?.sold != 0)
+    }
+  }
+
+  expect advised > 10
 }
