@@ -63,7 +63,9 @@ pub fn advice(game: Game) -> Text {
 
   for id in window {
     look = game.register.editions[id].design.look
-    if game.society.count(look, :craves) >= 5 and not orders.has(id) {
+    if game.society.count(look, :craves) >= 5
+        and not orders.has(id)
+        and would_sell_cheap(game, id) {
       return "People crave your {look.label()}, but can't afford it or prefer another gown. Try a lower price."
     }
   }
@@ -84,6 +86,13 @@ pub fn advice(game: Game) -> Text {
   }
 
   "Finer recipes open the doors of the Nobility and Royalty, whose admirers pay far more."
+}
+
+// No price wins a buyer who likes another gown better.
+fn would_sell_cheap(game: Game, id: Int) -> Bool {
+  var bargain = copy game
+  bargain.play(:reprice(id, 1))
+  bargain.orders().values().has(id)
 }
 
 fn first_advice(game: Game) -> Str {
