@@ -1,5 +1,5 @@
 import test_tabs
-import ../helpers { open_season, text_of }
+import ../helpers { launch, open_season, text_of }
 import ../rules/moves { Move }
 import ../rules/player { play_season }
 
@@ -37,4 +37,10 @@ test "a ruined house can look around, but can't play on" {
   expect tab.is_disabled("Open the ball") and text_of(tab, "#forecast") == "The season is over."
   tab.click("Open in a new city")
   expect text_of(tab, "#purse") == "£600"
+}
+
+test "a closed house's window shows its stock, and foretells no sales" {
+  tab = open_season(launch()[..1] + List.filled(9, Move.open_ball))
+  tab.click("Look around")
+  expect text_of(tab, ".offer") == "Rose Bell 20 of 20 left"
 }
