@@ -1,4 +1,4 @@
-import test_tabs
+import test_tabs { css }
 import ../helpers { launch, open_season, text_of }
 import ../rules/moves { Move }
 import ../rules/player { play_season }
@@ -43,4 +43,24 @@ test "a closed house's window shows its stock, and foretells no sales" {
   tab = open_season(launch()[..1] + List.filled(9, Move.open_ball))
   tab.click("Look around")
   expect text_of(tab, ".offer") == "Rose Bell 20 of 20 left"
+}
+
+test "however a season ends, the only controls left are for looking around" {
+  set_time_limit(120s)
+  var player = play_season(1, each(0, 19))
+  for id in player.game.register.window(:house) { player.attempt(:withdraw(id)) }
+  player.attempt(launch()[0])
+  while not player.game.is_over() { player.attempt(:open_ball) }
+
+  tab = open_season(player.moves)
+  tab.click("Look around")
+  tab.press_in(css("#ballroom"), "left")
+  expect tab.count(css(".offer")) == 1 and tab.count(css("#card")) == 1
+
+  controls = ":is(#atelier, #card, .offer) :is(button, input):enabled"
+  for_looking = `.choice, .plain, [aria-label="Put her card away"], form .dial input`
+  for shape in ["Bell", "Orrery"] {
+    tab.click(shape)
+    expect tab.count(css("{controls}:not({for_looking})")) == 0
+  }
 }
