@@ -32,6 +32,29 @@ pub view Windows() {
 }
 
 view Offer(id: Int, edition: Edition) {
+  live is_trading = not season.game.is_over()
+
+  <article class="offer">
+    <header>
+      <LookButton look={edition.design.look}/>
+      <small class="stock">"{edition.left()} of {edition.size} left"</small>
+      if @is_trading {
+        <button
+          class="ghost icon small"
+          aria-label="Withdraw {edition.design.look.label()}"
+          data-tip="Withdraw it, and pour the rest away"
+          on.click={season.play(:withdraw(id))}
+        >
+          <Icon name={icons.x}/>
+        </button>
+      }
+    </header>
+    if @is_trading { <Trade id={id} edition={edition}/> }
+  </article>
+}
+
+// Its price, the demand for it and its gifts.
+view Trade(id: Int, edition: Edition) {
   live look = edition.design.look
   live means = season.game.society.means_of_admirers(@look)
   live muses = season.game.society.muses_for(@look)
@@ -45,41 +68,27 @@ view Offer(id: Int, edition: Edition) {
     season.play(:give(id, muse))
   }
 
-  <article class="offer">
-    <header>
-      <LookButton look={@look}/>
-      <small class="stock">"{edition.left()} of {edition.size} left"</small>
-      <button
-        class="ghost icon small"
-        aria-label="Withdraw {@look.label()}"
-        data-tip="Withdraw it, and pour the rest away"
-        on.click={season.play(:withdraw(id))}
-      >
-        <Icon name={icons.x}/>
-      </button>
-    </header>
-    <Dial
-      key={season.revision}
-      label="Price £"
-      name="Price of {@look.label()}"
-      number={edition.price}
-      usual={200}
-      most={999}
-      on.turn={season.play(:reprice(id, value))}
+  <Dial
+    key={season.revision}
+    label="Price £"
+    name="Price of {@look.label()}"
+    number={edition.price}
+    usual={200}
+    most={999}
+    on.turn={season.play(:reprice(id, value))}
+  />
+  <p class="demand">
+    "{@means.size} crave it · {@means.count(most => most >= edition.price)} can pay {money(edition.price)} · "
+    <b>"{season.orders.count((_, ordered) => ordered == id)} will buy"</b>
+  </p>
+  if season.game.gifts_left > 0 {
+    <PersonPicker
+      label="Give away one {@look.label()}"
+      prompt="Give one to…"
+      among={@muses}
+      on.pick={give_to(value)}
     />
-    <p class="demand">
-      "{@means.size} crave it · {@means.count(most => most >= edition.price)} can pay {money(edition.price)} · "
-      <b>"{season.orders.count((_, ordered) => ordered == id)} will buy"</b>
-    </p>
-    if season.game.gifts_left > 0 and not season.game.is_over() {
-      <PersonPicker
-        label="Give away one {@look.label()}"
-        prompt="Give one to…"
-        among={@muses}
-        on.pick={give_to(value)}
-      />
-    }
-  </article>
+  }
 }
 
 view Rival(maker: Maker) {
