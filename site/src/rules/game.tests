@@ -86,3 +86,17 @@ test "ruin is risked unless the rent is safe even if every gown bursts" {
   game.play(:reprice(id, 6))
   expect game.risks_ruin()
 }
+
+fn next_throw(game: Game) -> Int {
+  var dice = copy game.rng
+  dice.below(1_000_000_000)
+}
+
+test "no ball leaves its dice for the next one to throw again" {
+  var game = Game(each(1..4))
+  while not game.is_over() {
+    before = next_throw(game)
+    game.play(:open_ball)
+    expect next_throw(game) != before
+  }
+}
