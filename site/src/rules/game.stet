@@ -8,7 +8,7 @@ import ./market
 import ./moves { Move, Plan, Refusal }
 import ./register { Register, keeps_promises }
 import ./rivals
-import ./rulebook { allows, has_held_ball, has_made, has_paid_for, is_spent }
+import ./rulebook { allows, has_held_ball, has_made, has_paid_for, is_spent, price_of }
 import ./soap { Recipe }
 import ./society { Society }
 import ./taste { indifference }
@@ -41,6 +41,9 @@ pub type Game {
   }
 
 pub fn Game.new(seed: Int) -> Game {
+  // Any recipe that has a price has to be bought.
+  claim every recipe: Recipe { result.knows(recipe) == (price_of(recipe) == 0) }
+
   var rng = random.new(seed)
   var game = Game { society: Society(edit rng), register: Register(), rng }
   for _ in 0..balls_before_opening { game.hold_ball() }

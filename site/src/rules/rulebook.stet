@@ -145,7 +145,7 @@ pub spec fn has_paid_for(move: Move, before: Game, after: Game) -> Bool {
   after.cash == before.cash - spent and after.ledger == before.ledger
 }
 
-spec fn price_of(recipe: Recipe) -> Int {
+pub spec fn price_of(recipe: Recipe) -> Int {
   match recipe {
     :shape(shape) => shape.recipe_price
     :sheen(sheen) => sheen.recipe_price

@@ -126,6 +126,13 @@ pub proof fn she_drops_what_an_inferior_wears(
   claim taste.after_seeing(sightings).liking(person, look) < indifference
 }
 
+pub proof fn she_copies_her_idols(taste: Taste, person: Person, look: Look, sightings: [Sighting]) {
+  require taste.of(look) == no_opinion and look.finery() >= person.rank.standard
+  require sightings.any(sighting => sighting.look == look)
+  require sightings.all(sighting => sighting.look != look or sighting.regard == :idol)
+  claim taste.after_seeing(sightings).liking(person, look) >= craving
+}
+
 pub proof fn her_idols_never_put_her_off(
   taste: Taste,
   person: Person,
