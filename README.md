@@ -10,6 +10,24 @@ It's written in Stet, whose pages are experimental. It has been tried only in Ch
     stet test           # needs Node 22.15 or later, and Chromium
     stet prove
 
+## Questions for the owner
+
+The claims permit each of these, so they need an answer before a release. A change to any of the
+first three would also change the seasons that people have saved.
+
+1. **May a limited edition be repeated?** A look can have a new edition once its last has left the
+   window, for a £40 wand, and it counts as rare again. So three ladies can each have "Rose Bell
+   no. 1 of 1" for the same ball. Rarity could instead count all of a house's gowns of that look,
+   or a new edition could have to wait for the next ball.
+2. **May someone start to crave a look on a night when she didn't see it?** Other gowns make her
+   forget that she dropped it, and the nostalgia is enough if it has her pet shape. That happens
+   about nine times a ball. Nostalgia could instead wait until she sees the look again.
+3. **Should a gift stop her from buying a look that she likes better?** She accepts any gown that
+   she doesn't dislike, from a rival too, and then doesn't shop. She could instead refuse it.
+4. **Must a season outlast a crash of the browser?** One that's killed can lose about the last
+   minute of play, balls included. Stet's `:unsent` storage is made to keep it, but the saves would
+   have to move there, where an older build wouldn't find them.
+
 ## How to play
 
 1. **Design** a gown in the atelier, from a shape, a sheen and a soap. Recipes unlock more of each.
@@ -21,7 +39,9 @@ It's written in Stet, whose pages are experimental. It has been tried only in Ch
 5. Follow the craze down the ranks with your price, start the next one in time, and revive a look
    once people have forgotten why they dropped it.
 
-The season is saved in the browser as you play. Anything since the last ball can be undone.
+The season is saved in the browser as you play. Anything since the last ball can be undone. A
+mistyped price stays what it was before you began typing. If another tab plays on while a question
+is open, a yes to it does nothing.
 
 ## The rules, and what's proved
 
@@ -36,7 +56,9 @@ page draws.
   has the gown's look and rarity, and says rightly whether the wearer is her idol or her inferior.
 - She sees every gown that her idols and her admirers arrive in.
 - Whoever sees a look on an inferior dislikes it afterward. Seeing it only on her idols never makes
-  her like it less. Her impression of a look that she didn't see can only fade.
+  her like it less, and makes her crave it if it's new to her and fine enough for her rank.
+- Her impression of a look that she didn't see can only fade. That leaves out nostalgia, which can
+  make her like it more.
 - She starts with no opinion of a look, forms none without seeing it, and can't crave it till then.
 
 How the city is made and numbered, who dances with whom, and how much each sighting moves her are
@@ -60,8 +82,9 @@ two people have the same one, and that no move changes a gown's owner.
 and burst gowns, and so is that no move changes the number.
 
 **A move does just what it says.** It's proved exactly which moves are allowed, what each does to
-the editions, the gifts and the recipes, and that a refused one changes nothing. The rivals never
-touch the player's editions. The reason that's given for a refusal is only tested.
+the editions, the gifts and the recipes, and that a refused one changes nothing. Any recipe that
+has a price starts locked. The rivals never touch the player's editions. The reason that's given
+for a refusal is only tested, and so is which move a click or a key makes.
 
 **The purse is exact.** It's proved to fall by just the price of a recipe or an edition, and to move
 at a ball by what the house's buyers paid, less half for each burst gown, less the rent. The ledger
@@ -72,10 +95,11 @@ replay to, through merged prices and Undo. While a ball is being shown, the diar
 and no move is accepted. Undo takes back just the diary's last move, and never a ball. Writing the
 diary to the browser, reading it back and following another tab are only tested.
 
-Everything else is only tested: the opening position, the forecasts, the chart's counts, the rivals'
-choices, and what the page shows. Tests play whole seasons and check each purchase and figure against
-a plain model. Page tests play random sessions in two tabs, and read back the figures and some of
-both charts' pixels. The look of the gowns and of the ball's animation was checked only by eye.
+Everything else is only tested: the rest of the opening position, the forecasts, the advice, the
+chart's counts, the rivals' choices, and what the page shows. Tests play whole seasons and check each
+purchase and figure against a plain model. Page tests play random sessions in two tabs, and read
+back the figures and some of both charts' pixels. The look of the gowns and of the ball's animation
+was checked only by eye.
 
 ## Where the brief was silent
 
@@ -88,7 +112,6 @@ both charts' pixels. The look of the gowns and of the ball's animation was check
 - A gift is refused by someone who dislikes its look, and whoever accepts one doesn't shop that day.
 - No gown outlasts its ball. One that bursts beforehand is half refunded, rounded down, and isn't
   replaced.
-- A look can have a new edition once its last has left the window, for the price of a new wand.
 
 ## The code
 
