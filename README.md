@@ -20,7 +20,7 @@ first three would also change the seasons that people have saved.
    no. 1 of 1" for the same ball. Rarity could instead count all of a house's gowns of that look,
    or a new edition could have to wait for the next ball.
 2. **May someone start to crave a look on a night when she didn't see it?** Other gowns make her
-   forget that she dropped it, and the nostalgia is enough if it has her pet shape. That happens
+   forget that she dropped it, and the nostalgia can be enough if it has her pet shape. That happens
    about nine times a ball. Nostalgia could instead wait until she sees the look again.
 3. **Should a gift stop her from buying a look that she likes better?** She accepts any gown that
    she doesn't dislike, from a rival too, and then doesn't shop. She could instead refuse it.
