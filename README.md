@@ -10,24 +10,6 @@ It's written in Stet, whose pages are experimental. It has been tried only in Ch
     stet test           # needs Node 22.15 or later, and Chromium
     stet prove
 
-## Questions for the owner
-
-The claims permit each of these, so they need an answer before a release. A change to any of the
-first three would also change the seasons that people have saved.
-
-1. **May a limited edition be repeated?** A look can have a new edition once its last has left the
-   window, for a £40 wand, and it counts as rare again. So three ladies can each have "Rose Bell
-   no. 1 of 1" for the same ball. Rarity could instead count all of a house's gowns of that look,
-   or a new edition could have to wait for the next ball.
-2. **May someone start to crave a look on a night when she didn't see it?** Other gowns make her
-   forget that she dropped it, and the nostalgia can be enough if it has her pet shape. That happens
-   about nine times a ball. Nostalgia could instead wait until she sees the look again.
-3. **Should a gift stop her from buying a look that she likes better?** She accepts any gown that
-   she doesn't dislike, from a rival too, and then doesn't shop. She could instead refuse it.
-4. **Must a season outlast a crash of the browser?** One that's killed can lose about the last
-   minute of play, balls included. Stet's `:unsent` storage is made to keep it, but the saves would
-   have to move there, where an older build wouldn't find them.
-
 ## How to play
 
 1. **Design** a gown in the atelier, from a shape, a sheen and a soap. Recipes unlock more of each.
@@ -39,9 +21,11 @@ first three would also change the seasons that people have saved.
 5. Follow the craze down the ranks with your price, start the next one in time, and revive a look
    once people have forgotten why they dropped it.
 
-The season is saved in the browser as you play. Anything since the last ball can be undone. A
-mistyped price stays what it was before you began typing. If another tab plays on while a question
-is open, a yes to it does nothing.
+The season is saved in the browser as you play, but a crash of the browser can lose about the last
+minute of play, balls included. Anything since the last ball can be undone. If another tab plays on
+while a question is open, a yes to it does nothing.
+
+A mistyped price stays what it was before you began typing.
 
 ## The rules, and what's proved
 
@@ -105,11 +89,14 @@ was checked only by eye.
 
 - Looks are forgotten, yet tastes change only through gowns that are seen. So forgetting is done by
   *other* gowns, which crowd a look out of mind. Time alone does nothing.
+- Nostalgia comes from those gowns too, and is how a forgotten look regains its value. It can start
+  a craving on a night when she didn't see the look.
 - People start with fixed leanings: a pet shape, a pet sheen and, near the top, a disdain for plain
   looks. No leaning is strong enough to make someone buy a look that she has never seen.
 - A customer buys at most one gown for a ball, and only a look that she craves. The highest in rank
   are served first. In a tie she takes the rarer edition, and then the cheaper.
-- A gift is refused by someone who dislikes its look, and whoever accepts one doesn't shop that day.
+- A gift is refused by someone who dislikes its look, and one that she accepts stops her from
+  shopping that day, whoever gave it.
 - No gown outlasts its ball. One that bursts beforehand is half refunded, rounded down, and isn't
   replaced.
 
