@@ -102,6 +102,11 @@ test "a save with impossible moves, or one that can't be read, does no harm" {
   expect text_of(tab, "#purse") == "£600" and tab.stored(:local, "season") == "soap"
 }
 
+test "a save isn't played on past a move that's refused" {
+  tab = open_season([:open_ball, :learn(:sheen(:gilt)), :open_ball])
+  expect text_of(tab, "#balls, #purse") == "19 | £540"
+}
+
 test "play goes on when the browser can't save" {
   tab = open_season([])
   tab.set_storage_full(true)
