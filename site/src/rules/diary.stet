@@ -21,7 +21,7 @@ pub fn Diary.replay(self) -> Game {
   game
 }
 
-// The game that these moves lead to. It's none only if one of them panics.
+// The game that these moves lead to. It's none if one of them is refused, or panics.
 pub spec fn replayed(seed: Int, moves: [Move]) -> Game? {
   last = moves.last() else return opened(seed)
   played(try replayed(seed, moves[..moves.size - 1]), last)
@@ -31,6 +31,7 @@ pub spec fn replayed(seed: Int, moves: [Move]) -> Game? {
 fn opened(seed: Int) -> Game? { Game(seed) }
 
 pub fn played(game: Game, move: Move) -> Game? {
+  if game.refusal(move) is not none { return none }
   var after = game
   after.play(move)
   after
