@@ -25,6 +25,9 @@ The season is saved in the browser as you play, but a crash of the browser can l
 minute of play, balls included. Anything since the last ball can be undone. If another tab plays on
 while a question is open, a yes to it does nothing.
 
+A save that has a refused move opens as it stood just before the first such move, and the page says
+that it had to go back. The save itself is left alone until you make a move or undo one.
+
 A mistyped price stays what it was before you began typing.
 
 ## The rules, and what's proved
@@ -76,8 +79,9 @@ has those same figures. No purchase overdraws the purse, and no ball costs more 
 
 **The game agrees with its diary.** It's proved that a tab's game is always the one that its moves
 replay to, through merged prices and Undo. While a ball is being shown, the diary already has it,
-and no move is accepted. Undo takes back just the diary's last move, and never a ball. Writing the
-diary to the browser, reading it back and following another tab are only tested.
+and no move is accepted. Undo takes back just the diary's last move, and never a ball. Opening a
+diary plays every move before the first that's refused, and none from there on. Writing the diary to
+the browser, reading it back and following another tab are only tested.
 
 Everything else is only tested: the rest of the opening position, the forecasts, the advice, the
 chart's counts, the rivals' choices, and what the page shows. Tests play whole seasons and check each

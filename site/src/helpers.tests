@@ -42,4 +42,4 @@ pub fn launch() -> List<Move> {
   [Move.announce(plan)] + Game(1).society.muses_for(rose_bell)[..3].map(muse => Move.give(id, muse))
 }
 
-pub fn game_after(moves: List<Move>) -> Game { Diary { seed: 1, moves }.replay() }
+pub fn game_after(moves: List<Move>) -> Game { Diary { seed: 1, moves }.replay().game }

@@ -1,5 +1,6 @@
 // The season that's being played, which is saved after each move.
 import storage
+import widgets/toasts
 import ./draw/pageant { Act }
 import ./draw/pen { prefers_stillness }
 import ./rules/diary { Diary }
@@ -30,6 +31,15 @@ fn new_diary() -> Diary { Diary { seed: Random.below(1_000_000) } }
 // A save that can't be read may be another version's, so it's left alone until she makes a move.
 task save_first_city {
   if @saved.found is none and not @saved.is_unreadable { @saved.set(@playthrough.diary) }
+}
+
+// A toast that has a button goes when its task stops, so this one lasts only while it's true.
+task explain_going_back {
+  run while @playthrough.has_gone_back
+  restart on @revision
+
+  notice = "Your saved season has a move that isn't allowed, so it had to go back to just before that move."
+  _ = await toasts.show_with_button(notice, "OK", kind: :warning, duration: 0s)
 }
 
 // A ball is saved before it's shown, so a reload can't take back bad luck.

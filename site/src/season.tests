@@ -1,3 +1,4 @@
+import json
 import test_tabs { BrowserTab, css, open_tab, wait }
 import ./helpers { launch, open_another_tab, open_season, text_of }
 import ./rules/moves { Move }
@@ -105,6 +106,34 @@ test "a save with impossible moves, or one that can't be read, does no harm" {
 test "a save isn't played on past a move that's refused" {
   tab = open_season([:open_ball, :learn(:sheen(:gilt)), :open_ball])
   expect text_of(tab, "#balls, #purse") == "19 | £540"
+}
+
+const went_back =
+  "Your saved season has a move that isn't allowed, so it had to go back to just before that move."
+
+test "going back is explained, and the save left alone, until she plays on in some tab" {
+  set_time_limit(120s)
+  ways: List<List<Text>> = [["Open the ball"], ["Undo"], ["New season", "Start again"]]
+  clicks = ways[each(0..3)]
+  moves: List<Move> = [:learn(:soap(:castile)), :learn(:shape(:mermaid)), :open_ball]
+  save = json.encode(Diary { seed: 1, moves })
+
+  // One tab hears of the save while it's open, and the other loads it.
+  follower = open_season([])
+  expect not follower.is_visible(went_back)
+  follower.store(:local, "season", save)
+  loader = open_another_tab()
+  wait(11s)
+  for tab in [follower, loader] {
+    expect text_of(tab, "#balls, #purse") == "20 | £250" and tab.is_visible(went_back)
+    expect tab.stored(:local, "season") == save
+  }
+
+  for button in clicks { loader.click(button) }
+  wait(1s)
+  for tab in [follower, loader] {
+    expect not tab.is_visible(went_back) and tab.stored(:local, "season") != save
+  }
 }
 
 test "play goes on when the browser can't save" {

@@ -123,7 +123,7 @@ fn check_screen(tab: BrowserTab, side: Int, model: Model) {
 
 fn check_save(tab: BrowserTab, game: Game) {
   text = tab.stored(:local, "season") else panic("nothing is saved")
-  saved = json.decode<Diary>(text).replay()
+  saved = json.decode<Diary>(text).replay().game
   expect saved.cash == game.cash and saved.ledger == game.ledger and saved.history == game.history
   expect saved.register.editions == game.register.editions
 }

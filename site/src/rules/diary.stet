@@ -8,17 +8,23 @@ import ./register { Price }
 pub data Diary { seed: Int, moves: List<Move> = [] }
 pub Diary is Json
 
-pub fn Diary.replay(self) -> Game {
-  claim identical(replayed(@seed, @moves), some(result))
+pub data Replay { game: Game, moves_played: Size }
+
+// It stops at a move that's refused, since those after it would make a season that nobody played.
+pub fn Diary.replay(self) -> Replay {
+  claim result.moves_played <= @moves.size
+  claim identical(replayed(@seed, @moves[..result.moves_played]), some(result.game))
+  claim if @moves.get(result.moves_played) is some(next) { result.game.refusal(next) is not none }
 
   var game = Game(@seed)
   for at, move in @moves {
     invariant identical(replayed(@seed, @moves[..at]), some(game))
 
+    if game.refusal(move) is not none { return Replay { game, moves_played: at } }
     game.play(move)
   }
 
-  game
+  Replay { game, moves_played: @moves.size }
 }
 
 // The game that these moves lead to. It's none if one of them is refused, or panics.
@@ -35,6 +41,14 @@ pub fn played(game: Game, move: Move) -> Game? {
   var after = game
   after.play(move)
   after
+}
+
+pub proof fn no_move_is_skipped(seed: Int, moves: [Move], count: Int) {
+  claim if replayed(seed, moves) is not none and 0 <= count <= moves.size {
+    replayed(seed, moves[..count]) is not none
+  }
+
+  if 0 <= count < moves.size { no_move_is_skipped(seed, moves[..moves.size - 1], count) }
 }
 
 // Dragging a price makes many moves in a row, and only the last of them is kept.

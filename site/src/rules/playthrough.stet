@@ -1,5 +1,5 @@
 // A diary and the game that it leads to. No other file can write either, so they can't drift apart.
-import ./diary { Diary, played, replayed }
+import ./diary { Diary, Replay, no_move_is_skipped, played, replayed }
 import ./game { Game }
 import ./moves { Move }
 
@@ -11,6 +11,9 @@ pub type Playthrough {
 
   // While a ball is being shown, this is the game as it will be afterward.
   pub readonly outcome: Game? = none,
+
+  // Whether it was opened short of its save's end, and she hasn't made or undone a move since.
+  pub readonly has_gone_back: Bool,
 }
   claim if @outcome is some(after) {
     @diary.moves.last() == :open_ball
@@ -21,9 +24,20 @@ pub type Playthrough {
   }
 
 pub fn Playthrough.new(diary: Diary) -> Playthrough {
-  claim result.diary == diary and result.outcome is none
+  claim result.diary.seed == diary.seed and result.outcome is none
 
-  Playthrough { diary, game: diary.replay() }
+  // It keeps every move before the first that's refused, and none from there on.
+  spec kept = result.diary.moves.size
+  claim kept <= diary.moves.size and result.diary.moves == diary.moves[..kept]
+  claim if diary.moves.get(kept) is some(next) { result.game.refusal(next) is not none }
+  claim result.has_gone_back == (kept < diary.moves.size)
+
+  Replay { game, moves_played } = diary.replay()
+  Playthrough {
+    diary: Diary { seed: diary.seed, moves: diary.moves[..moves_played] },
+    game,
+    has_gone_back: moves_played < diary.moves.size,
+  }
 }
 
 // Returns false if the move is refused, as they all are during a ball.
@@ -32,11 +46,13 @@ pub fn Playthrough.play(edit self, move: Move) -> Bool {
   claim if result {
     identical(played(old @game, move), some(@outcome else @game))
       and (@outcome is not none) == (move is :open_ball)
+      and not @has_gone_back
   } else {
     identical(self, old self)
   }
 
   if @outcome is not none or @game.refusal(move) is not none { return false }
+  @has_gone_back = false
   @diary.record(move)
   if move is :open_ball {
     var after = copy @game
@@ -58,7 +74,7 @@ pub fn Playthrough.end_ball(edit self) {
 pub fn Playthrough.undo(edit self) {
   claim @diary.seed == old @diary.seed
   claim if old @diary.moves.last() is some(last) and last is not :open_ball {
-    @diary.moves + [last] == old @diary.moves
+    @diary.moves + [last] == old @diary.moves and not @has_gone_back
   } else {
     identical(self, old self)
   }
@@ -67,6 +83,9 @@ pub fn Playthrough.undo(edit self) {
   claim identical(@game.society, old @game.society) and @game.ledger == old @game.ledger
 
   if not @diary.can_undo() { return }
+  @has_gone_back = false
   @diary.undo()
-  @game = @diary.replay()
+  Replay { game, moves_played } = @diary.replay()
+  proof no_move_is_skipped(@diary.seed, @diary.moves, moves_played + 1)
+  @game = game
 }

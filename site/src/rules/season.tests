@@ -63,7 +63,7 @@ test "a season follows from its seed and its moves" {
 // If this fails, then seasons that people have already saved will load differently.
 test "a whole saved season ends as it always has" {
   text = json.encode(Diary { seed: 1, moves: play_season(1, season_length).moves })
-  game = json.decode<Diary>(text).replay()
+  game = json.decode<Diary>(text).replay().game
   expect game.is_over() and game.cash == 25_528
 }
 
