@@ -100,3 +100,14 @@ test "no ball leaves its dice for the next one to throw again" {
     expect next_throw(game) != before
   }
 }
+
+test "two ladies can't each have Rose Bell no. 1 of 1 for one ball" {
+  var game = Game(1)
+  for person in [48, 52] {
+    game.play(:announce(plan_for(:bell, :rose, size: 1)))
+    game.play(:give(game.register.editions.size - 1, person))
+  }
+
+  expect game.register.gowns.has(48) and not game.register.gowns.has(52)
+  expect game.cash == 556
+}
