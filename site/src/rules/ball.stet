@@ -19,6 +19,17 @@ pub type Ball { pub readonly outfits: List<Outfit?>, pub readonly sightings: Lis
   claim every seen in @sightings {
     every sighting in seen { was_there(sighting, @outfits) }
   }
+  // All of one house's gowns of one look come from one edition.
+  claim every one in @outfits {
+    every other in @outfits {
+      if one is some(hers)
+          and other is some(theirs)
+          and hers.maker == theirs.maker
+          and hers.look == theirs.look {
+        hers.gown.edition == theirs.gown.edition
+      }
+    }
+  }
 
 // The wearer really had a gown of that look, and it lasted until the ball.
 spec fn was_there(sighting: Sighting, outfits: [Outfit?]) -> Bool {

@@ -44,6 +44,18 @@ pub type Register {
     0 <= gown.edition < @editions.size
       and @editions[gown.edition].owners.get(gown.number - 1) == holder
   }
+  // No house has two editions of one look that could be worn to the coming ball.
+  claim every id, one in @editions {
+    every other_id, other in @editions {
+      if one.maker == other.maker and one.design.look == other.design.look and id != other_id {
+        not (could_be_worn(id, one, @gowns) and could_be_worn(other_id, other, @gowns))
+      }
+    }
+  }
+
+spec fn could_be_worn(id: Int, edition: Edition, gowns: Map<PersonId, Gown>) -> Bool {
+  edition.is_on_sale() or any _, gown in gowns { gown.edition == id }
+}
 
 pub proof fn each_gown_has_one_owner(register: Register) {
   claim every one, hers in register.gowns {
@@ -96,6 +108,12 @@ pub fn Register.announce(
   size: EditionSize,
   price: Price,
 ) -> Int {
+  proved require every id, edition in @editions {
+    if edition.maker == maker and edition.design.look == design.look {
+      not could_be_worn(id, edition, @gowns)
+    }
+  }
+
   claim keeps_promises(old @editions, @editions)
   claim result == old @editions.size
     and @editions.get(result) == Edition { maker, design, size, price }

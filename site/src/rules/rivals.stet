@@ -29,6 +29,7 @@ pub spec fn leaves_house_alone(before: [Edition], after: [Edition]) -> Bool {
 
 // The rivals move first, so the player always sees what she's up against.
 pub fn dress_windows(edit register: Register, society: Society, edit rng: Rng) {
+  proved require register.gowns.is_empty()
   claim plays_fair(old register, register)
 
   for maker in [Maker.couturier, Maker.copyist] { mark_down(edit register, maker, society) }
@@ -39,6 +40,7 @@ pub fn dress_windows(edit register: Register, society: Society, edit rng: Rng) {
 fn mark_down(edit register: Register, maker: Maker, society: Society) {
   proved require maker != :house
   claim plays_fair(old register, register)
+  claim identical(register.gowns, old register.gowns)
 
   for id in register.window(maker) {
     match asking_price(maker, society, register.editions[id].design.look) {
@@ -63,6 +65,8 @@ fn asking_price(maker: Maker, society: Society, look: Look) -> Price? {
 // The couturier gives a fine look that nobody has tired of to the most admired people who'll wear
 // it.
 fn launch(edit register: Register, society: Society, edit rng: Rng) {
+  proved require register.gowns.is_empty() and register.window(:couturier).is_empty()
+  claim every _, gown in register.gowns { register.editions[gown.edition].maker == :couturier }
   claim plays_fair(old register, register)
 
   unspoilt = all_looks.filter(
@@ -75,6 +79,10 @@ fn launch(edit register: Register, society: Society, edit rng: Rng) {
 }
 
 fn imitate(edit register: Register, society: Society) {
+  proved require every _, gown in register.gowns {
+    register.editions[gown.edition].maker != :copyist
+  }
+
   claim plays_fair(old register, register)
 
   copied = register.window(:copyist).map(id => register.editions[id].design.look)
