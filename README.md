@@ -68,6 +68,11 @@ two people have the same one, and that no move changes a gown's owner.
 **An edition never exceeds the number announced.** That's proved for every house, counting gifts
 and burst gowns, and so is that no move changes the number.
 
+**An edition can't be repeated for the same ball.** While anyone has one of a house's gowns of a look
+for the coming ball, that house can't announce the look in any soap or size, whether its edition ran
+out or was withdrawn. A rival's gowns don't bar it, and the ball lifts the bar. That's proved, and so
+is that at any ball, all of one house's gowns of one look come from one edition.
+
 **A move does just what it says.** It's proved exactly which moves are allowed, what each does to
 the editions, the gifts and the recipes, and that a refused one changes nothing. Any recipe that
 has a price starts locked. The rivals never touch the player's editions. The reason that's given

@@ -42,4 +42,10 @@ pub fn launch() -> List<Move> {
   [Move.announce(plan)] + Game(1).society.muses_for(rose_bell)[..3].map(muse => Move.give(id, muse))
 }
 
+// Announces 1 Rose Bell, which gets this id, and gives it away.
+pub fn one_off(id: Int, person: Int) -> List<Move> {
+  plan = Plan { design: Design { look: rose_bell, soap: :suds }, size: 1, price: 30 }
+  [:announce(plan), :give(id, person)]
+}
+
 pub fn game_after(moves: List<Move>) -> Game { Diary { seed: 1, moves }.replay().game }

@@ -1,6 +1,6 @@
 import json
 import test_tabs { BrowserTab, css, open_tab, wait }
-import ./helpers { launch, open_another_tab, open_season, text_of }
+import ./helpers { first_edition, launch, one_off, open_another_tab, open_season, text_of }
 import ./rules/moves { Move }
 
 with test_tabs
@@ -134,6 +134,16 @@ test "going back is explained, and the save left alone, until she plays on in so
   for tab in [follower, loader] {
     expect not tab.is_visible(went_back) and tab.stored(:local, "season") != save
   }
+}
+
+test "a save that repeats an edition goes back to before the repeat, and plays on from there" {
+  id = first_edition()
+  tab = open_season(one_off(id, 48) + one_off(id + 1, 52) + [Move.open_ball])
+  expect text_of(tab, "#balls, #purse, #allowance") == "20 | £556 | 0 of 3 looks · 2 gifts left"
+  expect tab.is_visible(went_back)
+  tab.click("Open the ball")
+  tab.reload()
+  expect text_of(tab, "#balls, #purse") == "19 | £496" and not tab.is_visible(went_back)
 }
 
 test "play goes on when the browser can't save" {

@@ -86,6 +86,7 @@ fn Game.refusal_to_announce(self, plan: Plan) -> Refusal? {
     return :already_on_sale
   }
 
+  if @register.has_gown_of(:house, plan.design.look) { return :already_given }
   if window.size >= window_size { return :window_full }
   if plan.cost() > @cash { :too_dear } else { none }
 }
@@ -181,6 +182,7 @@ pub fn Game.orders(self) -> Map<PersonId, Int> {
 }
 
 pub fn Game.first_day_sales(self, plan: Plan) -> Int {
+  if @refusal(:announce(plan)) is not none { return 0 }
   var register = copy @register
   id = register.announce(:house, plan.design, plan.size, plan.price)
   market.open_shops(edit register, @society.people, @society.tastes)

@@ -1,5 +1,5 @@
 import ./looks { Look, Shape, Sheen }
-import ./soap { Design }
+import ./soap { Design, Soap }
 
 fn plan_for(shape: Shape, sheen: Sheen, size: Int = 20) -> Plan {
   Plan { design: Design { look: Look { shape, sheen }, soap: :suds }, size, price: 31 }
@@ -110,4 +110,22 @@ test "two ladies can't each have Rose Bell no. 1 of 1 for one ball" {
 
   expect game.register.gowns.has(48) and not game.register.gowns.has(52)
   expect game.cash == 556
+}
+
+test "a gift bars its look in any soap or size, even if the window is full too" {
+  var game = Game(1)
+  game.play(:learn(:soap(:castile)))
+  game.play(:announce(plan_for(:bell, :rose, size: 2)))
+  id = game.register.editions.size - 1
+  game.play(:give(id, 48))
+  design = Design { look: Look { shape: :bell, sheen: :rose }, soap: each(Soap.suds, Soap.castile) }
+  again = Move.announce(Plan { design, size: each(1, 200), price: 30 })
+  expect game.refusal(again) == :already_on_sale
+  game.play(:withdraw(id))
+  expect game.refusal(again) == :already_given
+
+  game.play(:announce(plan_for(:bell, :azure, size: 1)))
+  game.play(:announce(plan_for(:tulip, :rose, size: 1)))
+  game.play(:announce(plan_for(:tulip, :azure, size: 1)))
+  expect game.register.window(:house).size == 3 and game.refusal(again) == :already_given
 }

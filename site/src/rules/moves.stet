@@ -30,6 +30,7 @@ pub table Refusal | reason: Str {
   unknown_recipe  | "You need the recipe first."
   window_full     | "Your window is full. Withdraw an edition first."
   already_on_sale | "That look is already in your window."
+  already_given   | "Someone has your gown of that look for tonight. You can announce it after the ball."
   not_on_sale     | "That edition isn't in your window."
   no_gifts_left   | "You've given all your gifts for this ball."
   already_dressed | "She already has a gown for this ball."

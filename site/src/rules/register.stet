@@ -100,6 +100,14 @@ pub fn Register.is_offering(self, look: Look) -> Bool {
   @editions.any(edition => edition.is_on_sale() and edition.design.look == look)
 }
 
+// Whether anyone has one of a house's gowns of a look, for the coming ball.
+pub fn Register.has_gown_of(self, maker: Maker, look: Look) -> Bool {
+  @gowns.any((_, gown) => {
+    edition = @editions[gown.edition]
+    edition.maker == maker and edition.design.look == look
+  })
+}
+
 // Returns the new edition's id.
 pub fn Register.announce(
   edit self,

@@ -31,3 +31,11 @@ test "a window has only its own house's editions, until they're withdrawn" {
   expect register.window(:house).is_empty() and register.window(:copyist) == [theirs]
   expect not register.issue(ours, 7, 30)
 }
+
+test "a rival's gown of a look isn't the house's" {
+  var register = Register()
+  id = register.announce(:couturier, design, 1, 30)
+  expect register.issue(id, 7, 0)
+  expect register.has_gown_of(:couturier, design.look)
+  expect not register.has_gown_of(:house, design.look)
+}

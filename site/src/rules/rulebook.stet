@@ -36,6 +36,9 @@ spec fn may_announce(game: Game, plan: Plan) -> Bool {
     and game.knows(:soap(plan.design.soap))
     and cost_of(plan) <= game.cash
     and editions.count(is_in_window) < window_size
+    and (every _, gown in game.register.gowns {
+      editions[gown.edition].maker != :house or editions[gown.edition].design.look != look
+    })
     and every edition in editions {
       if is_in_window(edition) { edition.design.look != look }
     }

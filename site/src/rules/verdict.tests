@@ -12,6 +12,7 @@ test "a signature look adds up the house's editions, and leaves out its rivals'"
   ] {
     id = register.announce(maker, Design { look: all_looks[look], soap: :suds }, 10, 5)
     for owner in 0..made { expect register.issue(id, owner, 5) }
+    register.withdraw(id)
     register.burst_all()
   }
 

@@ -1,5 +1,5 @@
 import test_tabs
-import ../helpers { launch, open_season, text_of }
+import ../helpers { first_edition, launch, one_off, open_season, text_of }
 import ../rules/moves { Move }
 
 with test_tabs
@@ -52,6 +52,49 @@ test "a withdrawn edition isn't refunded, and its look can be announced again" {
   tab.type("Price", "175")
   tab.type("Edition size", "21")
   expect text_of(tab, "#forecast") == "0 would buy it today. Editions of up to 20 turn more heads."
+}
+
+const barred = "Someone has your gown of that look for tonight. You can announce it after the ball."
+
+test "a look that has been given away is refused with the reason, and another look isn't" {
+  tab = open_season(one_off(first_edition(), 48))
+  save = tab.stored(:local, "season")
+  tab.type("Edition size", "1")
+  tab.press("enter")
+  expect text_of(tab, "#forecast") == barred and tab.is_disabled("Announce 1 gown for £44")
+  expect text_of(tab, "#purse") == "£556" and tab.stored(:local, "season") == save
+  tab.click("Azure")
+  tab.click("Announce 1 gown for £44")
+  expect text_of(tab, "#purse") == "£512"
+}
+
+test "after the ball, a look that was given away is free again" {
+  tab = open_season(one_off(first_edition(), 48) + [Move.open_ball])
+  expect text_of(tab, "#purse") == "£496"
+  tab.type("Edition size", "1")
+  tab.click("Announce 1 gown for £44")
+  expect text_of(tab, "#purse") == "£452"
+}
+
+test "withdrawing an edition doesn't free its look, unless the gift is undone" {
+  tab = open_season(launch()[..2])
+  tab.click("Withdraw Rose Bell")
+  tab.type("Edition size", "10")
+  expect text_of(tab, "#forecast") == barred and tab.is_disabled("Announce 10 gowns for £80")
+  for button in ["Undo", "Undo", "Withdraw Rose Bell", "Announce 10 gowns for £80"] {
+    tab.click(button)
+  }
+
+  expect text_of(tab, "#purse") == "£400"
+}
+
+test "gifts for the last ball don't bar a look" {
+  tab = open_season(launch() + [Move.open_ball])
+  expect text_of(tab, "#purse, .stock") == "£420 | 17 of 20 left"
+  tab.click("Withdraw Rose Bell")
+  tab.type("Edition size", "10")
+  tab.click("Announce 10 gowns for £80")
+  expect text_of(tab, "#purse") == "£340"
 }
 
 test "trying on a locked look doesn't lose a half-written announcement" {
