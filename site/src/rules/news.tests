@@ -52,3 +52,10 @@ test "she advises a lower price for a craved look just when one would sell it" {
 
   expect advised > 10
 }
+
+test "she doesn't suggest gifts when there are none left" {
+  var player = play_season(5, 18)
+  player.prepare()
+  expect player.game.gifts_left == 0
+  expect not advice(player.game).ends_with("A few gifts could revive it.")
+}

@@ -1,5 +1,5 @@
 import test_tabs
-import ../helpers { launch, open_season, text_of }
+import ../helpers { first_edition, launch, open_season, text_of }
 import ../rules/moves { Move }
 
 with test_tabs
@@ -25,6 +25,14 @@ test "following the forewoman's advice starts a craze" {
   expect text_of(tab, "#advice").ends_with("Try a lower price.")
   tab.click("Withdraw Rose Bell")
   expect text_of(tab, "#advice") == "30 people crave the Rose Bell, and nobody is selling it."
+}
+
+test "the forewoman doesn't suggest selling a look that has just been given away" {
+  tab = open_season(
+    launch() + [Move.open_ball, :give(first_edition(), 199), :withdraw(first_edition())]
+  )
+  expect text_of(tab, "#allowance") == "0 of 3 looks · 2 gifts left"
+  expect not text_of(tab, "#advice").contains("Rose Bell")
 }
 
 test "the paper reports the house's trade" {
