@@ -59,3 +59,41 @@ test "she doesn't suggest gifts when there are none left" {
   expect player.game.gifts_left == 0
   expect not advice(player.game).ends_with("A few gifts could revive it.")
 }
+
+fn plan_for(look: Look, size: Int) -> Plan {
+  Plan { design: Design { look, soap: :suds }, size, price: 30 }
+}
+
+fn after_giving_away(plan: Plan, take game: Game) -> Game {
+  id = game.register.editions.size
+  game.play(:announce(plan))
+  for muse in game.society.muses_for(plan.design.look) { game.play(:give(id, muse)) }
+  game
+}
+
+test "whatever has been given away, she suggests only what can still be done" {
+  set_time_limit(120s)
+  var player = play_season(5, 0)
+  var heard = List<Text>()
+  for _ in 0..season_length - 2 {
+    player.prepare()
+    player.attempt(:open_ball)
+    for id in player.game.register.window(:house) { player.attempt(:withdraw(id)) }
+    for given in all_looks.filter(look => player.game.can_make(look)) {
+      for size in 1..=gifts_per_ball {
+        game = after_giving_away(plan_for(given, size), player.game)
+        words = advice(game)
+        expect game.gifts_left > 0 or not words.contains("gifts")
+        for named in all_looks.filter(look => words.contains(look.label())) {
+          expect game.refusal(:announce(plan_for(named, 1))) is none
+        }
+
+        heard.push(words)
+      }
+    }
+  }
+
+  for ending in ["could revive it.", "nobody is selling it."] {
+    expect heard.any(words => words.ends_with(ending))
+  }
+}
