@@ -106,6 +106,8 @@ was checked only by eye.
   are served first. In a tie she takes the rarer edition, and then the cheaper.
 - A gift is refused by someone who dislikes its look, and one that she accepts stops her from
   shopping that day, whoever gave it.
+- The forewoman doesn't suggest selling or reviving a look that's barred today, or gifts once there
+  are none left.
 - No gown outlasts its ball. One that bursts beforehand is half refunded, rounded down, and isn't
   replaced.
 

@@ -72,7 +72,8 @@ pub fn advice(game: Game) -> Text {
 
   for craze in crazes_in(game.history).sorted_by(craze => -craze.now()) {
     if not game.can_make(craze.look) or game.register.is_offering(craze.look) { continue }
-    if game.society.count(craze.look, :nostalgic) >= 60 {
+    if game.register.has_gown_of(:house, craze.look) { continue }
+    if game.gifts_left > 0 and game.society.count(craze.look, :nostalgic) >= 60 {
       return "People miss the {craze.look.label()}. A few gifts could revive it."
     }
 
