@@ -91,3 +91,19 @@ test "a price is what's typed or else what it was, and the field keeps up with t
     _ = check_price(tab, "{price}", price)
   }
 }
+
+test "an arrow key on a slider goes on from the number that was typed" {
+  tab = open_season(launch()[..1])
+  for (name, typed, key, expected) in [
+    (field, "450", "left", "449"),
+    (field, "230", "right", "231"),
+    (field, "200", "right", "201"),
+    (field, "999", "right", "999"),
+    ("Edition size", "150", "left", "149"),
+    ("Edition size", "200", "right", "200"),
+  ] {
+    tab.type(name, typed)
+    tab.press_in("{name} slider", key)
+    expect tab.value(name) == expected
+  }
+}
