@@ -1,5 +1,5 @@
 import random { Rng }
-import test_tabs { BrowserTab }
+import test_tabs { BrowserTab, css }
 import ../helpers { launch, open_another_tab, open_season, text_of }
 import ../rules/moves { Move }
 
@@ -105,5 +105,43 @@ test "an arrow key on a slider goes on from the number that was typed" {
     tab.type(name, typed)
     tab.press_in("{name} slider", key)
     expect tab.value(name) == expected
+  }
+}
+
+// Every slider on the page.
+table Slider | label: Str           | usual: Int | most: Int {
+  size       | "Edition size"       | 100        | 200
+  price      | "Price"              | 200        | 999
+  window     | "Price of Rose Bell" | 200        | 999
+}
+
+// The number in force, which the field and its slider both have to show.
+fn number_on(tab: BrowserTab, slider: Slider) -> Int {
+  shown = tab.value(slider.label)
+  expect tab.value("{slider.label} slider") == shown
+  if slider == :size {
+    expect text_of(tab, "form button").starts_with("Announce {shown} ")
+  }
+
+  if slider == :window { expect text_of(tab, ".demand").contains("can pay £{shown} ") }
+  shown.to_int() else panic("the field has no number")
+}
+
+test "every slider shows its number, and each arrow changes that by one, within what can be typed" {
+  set_time_limit(180s)
+  slider = Slider.all[each(0..3)]
+  (usual, most) = (slider.usual, slider.most)
+  var rng = random.new(Int(slider))
+  tab = open_season(launch()[..1])
+  expect tab.count(css("input[type=range]")) == Slider.all.size
+  for typed in [most, 1, usual + rng.below(most - usual), usual, 1 + rng.below(usual)] {
+    tab.type(slider.label, "{typed}")
+    expect number_on(tab, slider) == typed
+    var expected = typed
+    for (key, step) in [("left", -1), ("right", 1), ("up", 1), ("right", 1), ("down", -1)] {
+      tab.press_in("{slider.label} slider", key)
+      expected = (expected + step).clamp(1, most)
+      expect number_on(tab, slider) == expected
+    }
   }
 }
