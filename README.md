@@ -28,7 +28,9 @@ while a question is open, a yes to it does nothing.
 A save that has a refused move opens as it stood just before the first such move, and the page says
 that it had to go back. The save itself is left alone until you make a move or undo one.
 
-A mistyped price stays what it was before you began typing.
+A mistyped price stays what it was before you began typing. Every slider shows the number that's in
+force, and an arrow key changes it by one, within what can be typed. A slider ends at £200 or 100
+gowns, and stretches only while its number needs more room.
 
 ## The rules, and what's proved
 

@@ -3,8 +3,8 @@
 // What's being typed, and the number from before the first key.
 data Draft { text: Text, former: Int }
 
-// The slider goes up to `usual`, and typing up to `most`. Each key turns the dial, so a mistake
-// turns it back to where it was, or "4o" would leave it at 4.
+// The number goes up to `most`, but the slider ends at `usual` when it can, to keep dragging fine.
+// Each key turns the dial, so a mistake turns it back to where it was, or "4o" would leave it at 4.
 pub view Dial(
   label: Str,
   name: Str,
@@ -15,6 +15,11 @@ pub view Dial(
   on.turn: Int,
 ) {
   var draft: Draft? = none
+
+  // The slider has room for one more, for an arrow key. Its end stays put during a drag, or the
+  // scale would shift under the pointer.
+  var dragged_from: Int? = none
+  live slider_end = ((@dragged_from else number) + 1).clamp(usual, most)
 
   fn enter(text: Str) {
     former = @draft?.former else number
@@ -28,8 +33,12 @@ pub view Dial(
   fn slide(chosen: Int) {
     @draft = none
     @is_mistyped = false
+    @dragged_from = @dragged_from else number
     on.turn(chosen)
   }
+
+  // A key ends with a change event, but a drag that comes back to where it began doesn't.
+  fn let_go() { @dragged_from = none }
 
   <div class="dial">
     <span aria-hidden="true">{label}</span>
@@ -37,9 +46,12 @@ pub view Dial(
       type="range"
       aria-label="{name} slider"
       min="1"
-      max={usual}
+      max={@slider_end}
       value={number}
       on.input={slide(value)}
+      on.change={let_go()}
+      on.pointerup={let_go()}
+      on.pointercancel={let_go()}
     />
     <input
       inputmode="numeric"

@@ -145,3 +145,44 @@ test "every slider shows its number, and each arrow changes that by one, within 
     }
   }
 }
+
+// Moves the pointer to a share of the way along a slider, and returns the number that's then in
+// force.
+fn point_along(tab: BrowserTab, slider: Slider, share: F64) -> Int {
+  target = "{slider.label} slider"
+  box = tab.bounding_box(target)
+  tab.point_at(target, share * box.width, box.height / 2.0)
+  number_on(tab, slider)
+}
+
+test "a drag keeps its scale, and one among ordinary numbers is as fine after a large one" {
+  set_time_limit(120s)
+  slider = Slider.all[each(0..3)]
+  large = slider.usual + 50
+  tab = open_season(launch()[..1])
+  tab.type(slider.label, "{large}")
+  for end in [large + 1, slider.usual] {
+    _ = point_along(tab, slider, 0.9)
+    tab.pointer_down()
+    for _ in 0..2 {
+      expect point_along(tab, slider, 0.99) == end
+      expect (point_along(tab, slider, 0.5) - end / 2).abs() <= 2
+    }
+
+    tab.pointer_up()
+  }
+}
+
+test "a drag that ends where it began doesn't hold the slider's end in place" {
+  slider = Slider.window
+  tab = open_season(launch()[..1])
+  for _ in 0..2 {
+    _ = point_along(tab, slider, 0.8)
+    tab.pointer_down()
+    _ = point_along(tab, slider, 0.01)
+    tab.pointer_up()
+  }
+
+  tab.type(field, "450")
+  expect number_on(tab, slider) == 450
+}
