@@ -146,6 +146,14 @@ test "a save that repeats an edition goes back to before the repeat, and plays o
   expect text_of(tab, "#balls, #purse") == "19 | £496" and not tab.is_visible(went_back)
 }
 
+test "on a phone, the notice of going back doesn't cover the button for the ball" {
+  tab = open_season([:withdraw(-1)])
+  tab.resize(360, 800)
+  wait(1s)
+  notice = tab.bounding_box(css("[data-kind=warning]"))
+  expect notice.x >= 0.0 and notice.y + notice.height <= tab.bounding_box("Open the ball").y
+}
+
 test "play goes on when the browser can't save" {
   tab = open_season([])
   tab.set_storage_full(true)
