@@ -44,14 +44,20 @@ page draws.
 - Each sighting is of a gown that its wearer owned that night, and that lasted until the ball. It
   has the gown's look and rarity, and says rightly whether the wearer is her idol or her inferior.
 - She sees every gown that her idols and her admirers arrive in.
-- Whoever sees a look on an inferior dislikes it afterward. Seeing it only on her idols never makes
-  her like it less, and makes her crave it if it's new to her and fine enough for her rank.
+- Whoever sees a look on an inferior drops it, and dislikes it. Seeing it only on her idols never
+  makes her like it less, and makes her crave it if it's new to her and fine enough for her rank.
 - Her impression of a look that she didn't see can only fade. That leaves out nostalgia, which can
   make her like it more.
 - She starts with no opinion of a look, forms none without seeing it, and can't crave it till then.
 
 How the city is made and numbered, who dances with whom, and how much each sighting moves her are
-only tested. So is the return of a forgotten look.
+only tested.
+
+**Forgotten looks become valuable again.** It's proved that a dropped look is forgotten within twenty
+balls in a row at which she sees gowns, but only of other looks. She then likes it more than if it
+were new to her, both before and after a ball at which she sees it only on idols. That holds however
+tired of it she was, and however often she had dropped it before. A look that has merely begun to
+bore her counts as "off it" on the page, but isn't dropped, and brings no nostalgia.
 
 **Only gowns that survive get noticed.** It's proved that a gown lasts for its soap's hours, less
 its shape's strain, plus a throw of the game's dice that's made for it alone. The advertised odds

@@ -124,6 +124,7 @@ pub proof fn she_drops_what_an_inferior_wears(
 ) {
   require sightings.any(sighting => sighting.look == look and sighting.regard == :inferior)
   claim taste.after_seeing(sightings).liking(person, look) < indifference
+  claim taste.after_seeing(sightings).of(look).memory == :dropped
 }
 
 pub proof fn she_copies_her_idols(taste: Taste, person: Person, look: Look, sightings: [Sighting]) {
@@ -163,4 +164,52 @@ pub proof fn she_never_craves_a_look_unseen(
   require sightings.all(sighting => sighting.look != look)
   claim taste.liking(person, look) < craving
   claim taste.after_seeing(sightings).of(look) == no_opinion
+}
+
+spec fn after_balls(taste: Taste, balls: [List<Sighting>]) -> Taste {
+  last = balls.last() else return taste
+  after_balls(taste, balls[..balls.size - 1]).after_seeing(last)
+}
+
+spec fn shows_only_others(sightings: [Sighting], look: Look) -> Bool {
+  not sightings.is_empty() and sightings.all(sighting => sighting.look != look)
+}
+
+// This holds whatever her opinion was, and so however often she has dropped the look before.
+pub proof fn a_dropped_look_regains_its_value(
+  taste: Taste,
+  person: Person,
+  look: Look,
+  balls: [List<Sighting>],
+  revival: [Sighting],
+) {
+  require taste.of(look).memory == :dropped
+  require balls.all(sightings => shows_only_others(sightings, look))
+
+  spec later = after_balls(taste, balls)
+  spec is_forgotten = later.of(look).memory == :forgotten
+  claim if balls.size >= 20 { is_forgotten }
+  claim if is_forgotten { later.liking(person, look) > Taste().liking(person, look) }
+  claim if is_forgotten
+      and revival.all(sighting => sighting.look != look or sighting.regard == :idol) {
+    later.after_seeing(revival).liking(person, look)
+      > Taste().after_seeing(revival).liking(person, look)
+  }
+
+  each_ball_brings_forgetting_closer(taste, look, balls)
+}
+
+proof fn each_ball_brings_forgetting_closer(taste: Taste, look: Look, balls: [List<Sighting>]) {
+  require taste.of(look).memory == :dropped
+  require balls.all(sightings => shows_only_others(sightings, look))
+
+  spec opinion = after_balls(taste, balls).of(look)
+  claim opinion == Opinion { memory: :forgotten }
+    or (opinion.memory == :dropped
+      and opinion.impression.abs() <= 100 - 5 * balls.size
+      and balls.size < 20)
+
+  if balls.size > 0 {
+    each_ball_brings_forgetting_closer(taste, look, balls[..balls.size - 1])
+  }
 }

@@ -53,6 +53,19 @@ test "other gowns make her forget a dropped look, and then it's worth more than 
   expect liking_after([[on(:inferior)], others, others, [on(:idol)]]) == 58
 }
 
+test "even someone who was thoroughly tired of a look falls for it once it's forgotten" {
+  dropping = List.filled(1, List.filled(12, on(:inferior)))
+  forgetting = List.filled(10, List.filled(1, on(:equal, look: azure_tulip)))
+  revival = List.filled(1, List.filled(1, on(:idol)))
+  var past = List<List<Sighting>>()
+  for _ in 0..2 {
+    expect liking_after(past + dropping) == -50
+    expect liking_after(past + dropping + forgetting) == 22
+    past += dropping + forgetting + revival
+    expect liking_after(past) == 58
+  }
+}
+
 test "she isn't nostalgic for a look that she never dropped" {
   others = List.filled(4, on(:equal, look: azure_tulip))
   expect liking_after([[on(:superior)], others, others]) == 0
