@@ -53,11 +53,11 @@ page draws.
 How the city is made and numbered, who dances with whom, and how much each sighting moves her are
 only tested.
 
-**Forgotten looks become valuable again.** It's proved that a dropped look is forgotten within twenty
-balls in a row at which she sees gowns, but only of other looks. She then likes it more than if it
-were new to her, both before and after a ball at which she sees it only on idols. That holds however
-tired of it she was, and however often she had dropped it before. A look that has merely begun to
-bore her counts as "off it" on the page, but isn't dropped, and brings no nostalgia.
+**Forgotten looks become valuable again.** It's proved that a dropped look is forgotten within
+twenty balls in a row at which she sees gowns, but only of other looks. She then likes it more than
+if it were new to her, both before and after a ball at which she sees it only on idols. That holds
+however tired of it she was, and however often she had dropped it before. A look that has merely
+begun to bore her counts as "off it" on the page, but isn't dropped, and brings no nostalgia.
 
 **Only gowns that survive get noticed.** It's proved that a gown lasts for its soap's hours, less
 its shape's strain, plus a throw of the game's dice that's made for it alone. The advertised odds
@@ -76,10 +76,10 @@ two people have the same one, and that no move changes a gown's owner.
 **An edition never exceeds the number announced.** That's proved for every house, counting gifts
 and burst gowns, and so is that no move changes the number.
 
-**An edition can't be repeated for the same ball.** While anyone has one of a house's gowns of a look
-for the coming ball, that house can't announce the look in any soap or size, whether its edition ran
-out or was withdrawn. A rival's gowns don't bar it, and the ball lifts the bar. That's proved, and so
-is that at any ball, all of one house's gowns of one look come from one edition.
+**An edition can't be repeated for the same ball.** While anyone has one of a house's gowns of a
+look for the coming ball, that house can't announce the look in any soap or size, whether its
+edition ran out or was withdrawn. A rival's gowns don't bar it, and the ball lifts the bar. That's
+proved, and so is that at any ball, all of one house's gowns of one look come from one edition.
 
 **A move does just what it says.** It's proved exactly which moves are allowed, what each does to
 the editions, the gifts and the recipes, and that a refused one changes nothing. Any recipe that
