@@ -32,6 +32,41 @@ A mistyped price stays what it was before you began typing. Every slider shows t
 force, and an arrow key changes it by one, within what can be typed. A slider ends at £200 or 100
 gowns, and stretches only while its number needs more room.
 
+## Commissions
+
+A season is five terms of four balls. On each term's first morning, up to three patrons write, each
+about her pet shape in her pet sheen. You may accept one letter, even without its recipes, by paying
+its bond: £100, plus a quarter of the prices of the shape and sheen, owned or not. Only Undo takes
+that back. The letters are settled before the morning's first move, and lapse when its ball opens.
+
+Someone *arrives* in a gown only if it lasts until the ball. A *buyer* bought hers from your house,
+so a gift doesn't make her one.
+
+| Letter | Asks for | Fee | Terms |
+|-|-|-|-|
+| First | An exclusive | 4 × the bond | At three of the term's balls, at least three buyers arrive in the look. It's lost once anyone below the patron's rank arrives in the look, whoever made it, even at the ball that would have completed it. |
+| Second | A craze | 5 × the bond | After a ball at which a buyer arrives in the look, at least 100 people crave it. |
+| Third | An entrance | 2 × the bond | The patron arrives in the look as a buyer, at a ball where nobody else arrives in it. |
+
+A commission is kept at the first ball that meets its terms, and pays back the bond, with the fee,
+in time for that night's rent. One that's still open after the term's fourth ball, or at ruin, is
+lost, which costs only the bond. A patron shops, takes gifts and changes her taste like anyone else.
+
+The writers are the first in precedence, above the Clerks, who meet all of these:
+
+- She hasn't written before.
+- The look is fine enough for her rank, nobody craves it, and no earlier letter that morning names it.
+- Its bond, plus the price of whichever of its shape and sheen the house lacks, is at most half the
+  purse.
+
+Each row of the ledger has that day's spending on recipes, editions and a bond, and what a commission
+paid. Its last figure is the whole change in the purse. These must always hold:
+
+- A commission pays once at most, and exactly when its terms were met at the balls of its term.
+- After every ball, £600 plus the ledger's changes is the purse.
+- Commissions change only money: no taste, purchase or burst. A season that was saved before there
+  were commissions plays out as it did.
+
 ## The rules, and what's proved
 
 The proofs cover every move in every game. They say nothing of a move that panics, or of what the
@@ -118,6 +153,11 @@ was checked only by eye.
   are none left.
 - No gown outlasts its ball. One that bursts beforehand is half refunded, rounded down, and isn't
   replaced.
+- A craze needs its buyer and its hundred on the same night. A buyer at an earlier ball doesn't count.
+- Company at a ball spoils an entrance for that night only. An exclusive that has too few balls left
+  stays open until its term ends, and the page says that it's out of reach.
+- A patron whose letter lapsed has still written, and doesn't write again.
+- The warning of ruin counts on neither a commission's fee nor the return of its bond.
 
 ## The code
 
