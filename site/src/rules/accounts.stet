@@ -1,10 +1,16 @@
-// What the house makes from one ball.
+// What the house makes from one ball, and what it spent that day.
 import ./ball { Outfit }
 import ./soap { hours_until_ball }
 
 pub const rent = 60
 
-pub data Accounts { sold: Int = 0, takings: Int = 0, burst: Int = 0, refunds: Int = 0 }
+pub data Accounts {
+  sold: Int = 0,
+  takings: Int = 0,
+  burst: Int = 0,
+  refunds: Int = 0,
+  spent: Int = 0,  // It had left the purse before the ball.
+}
 
 // A buyer whose gown bursts before the ball gets half her money back.
 pub fn refund_for(paid: Int) -> Int {
@@ -35,7 +41,11 @@ pub fn Accounts.of(outfits: [Outfit?]) -> Accounts {
   night
 }
 
+// What the night itself does to the purse.
 pub fn Accounts.net(self) -> Int { @takings - @refunds - rent }
+
+// The whole change in the purse, from one morning to the next.
+pub fn Accounts.change(self) -> Int { @net() - @spent }
 
 pub spec fn is_true_account(night: Accounts, outfits: [Outfit?]) -> Bool {
   night.sold == outfits.count(worn => paid_to_house(worn) > 0)

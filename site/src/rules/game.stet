@@ -25,6 +25,7 @@ pub type Game {
   pub readonly society: Society,
   pub readonly register: Register,
   pub readonly cash: Int = opening_cash,
+  pub readonly spent_today: Int = 0,
   pub readonly gifts_left: Int = gifts_per_ball,
   pub readonly ledger: List<Accounts> = [],
 
@@ -35,6 +36,8 @@ pub type Game {
   rng: Rng,
 }
   claim 0 <= @gifts_left <= gifts_per_ball
+  // The ledger accounts for every pound, apart from what has been spent since the last ball.
+  claim @cash == opening_cash + @ledger.sum(night => night.change()) - @spent_today
   // Nobody ever has a gown that was blown for the last ball.
   claim every worn in @society.last_ball.outfits {
     if worn is some(outfit) { is_spent(outfit.gown, @register) }
@@ -130,11 +133,11 @@ pub fn Game.play(edit self, move: Move) {
   if @refusal(move) is not none { return }
   match move {
     :learn(recipe) => {
-      @cash -= recipe.price()
+      @spend(recipe.price())
       @bought.push(recipe)
     }
     :announce(plan) => {
-      @cash -= plan.cost()
+      @spend(plan.cost())
       _ = @register.announce(:house, plan.design, plan.size, plan.price)
     }
     :reprice(id, price) => @register.reprice(id, price)
@@ -145,6 +148,11 @@ pub fn Game.play(edit self, move: Move) {
       @settle_accounts()
     }
   }
+}
+
+fn Game.spend(edit self, pounds: Int) {
+  @cash -= pounds
+  @spent_today += pounds
 }
 
 fn Game.hold_ball(edit self) {
@@ -158,8 +166,9 @@ fn Game.hold_ball(edit self) {
 }
 
 fn Game.settle_accounts(edit self) {
-  accounts = Accounts.of(@society.last_ball.outfits)
+  accounts = Accounts { ..Accounts.of(@society.last_ball.outfits), spent: @spent_today }
   @cash += accounts.net()
+  @spent_today = 0
   @ledger.push(accounts)
   @gifts_left = gifts_per_ball
 }

@@ -129,3 +129,13 @@ test "a gift bars its look in any soap or size, even if the window is full too" 
   game.play(:announce(plan_for(:tulip, :azure, size: 1)))
   expect game.register.window(:house).size == 3 and game.refusal(again) == :already_given
 }
+
+test "a ball's accounts have that day's recipes and editions, and no earlier day's" {
+  var (game, id) = opened()
+  for move in [Move.learn(:soap(:castile)), :withdraw(id), :open_ball, :open_ball] {
+    game.play(move)
+  }
+
+  expect game.ledger.map(night => (night.spent, night.change())) == [(470, -530), (0, -60)]
+  expect game.cash == 10
+}

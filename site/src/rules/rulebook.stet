@@ -136,6 +136,8 @@ pub spec fn has_paid_for(move: Move, before: Game, after: Game) -> Bool {
     night = after.ledger.last() else return false
     return after.ledger == before.ledger + [night]
       and is_true_account(night, after.society.last_ball.outfits)
+      and night.spent == before.spent_today
+      and after.spent_today == 0
       and after.cash == before.cash + night.takings - night.refunds - rent
   }
 
@@ -145,7 +147,9 @@ pub spec fn has_paid_for(move: Move, before: Game, after: Game) -> Bool {
     else => 0
   }
 
-  after.cash == before.cash - spent and after.ledger == before.ledger
+  after.cash == before.cash - spent
+    and after.spent_today == before.spent_today + spent
+    and after.ledger == before.ledger
 }
 
 pub spec fn price_of(recipe: Recipe) -> Int {

@@ -125,6 +125,7 @@ fn check_figures(before: Game, after: Game) {
   }
 
   expect after.cash == before.cash + earned
+  expect after.cash == 600 + after.ledger.sum(night => night.change())
   admirers =
     all_looks.map(look => society.people.count(person => society.liking(person.id, look) >= 30))
   expect after.history == before.history + [admirers]

@@ -120,7 +120,16 @@ view Looks() {
   </data_table.Table>
 }
 
-data LedgerRow { ball: Int, sold: Int, burst: Int, takings: Int, refunds: Int, net: Int }
+data LedgerRow {
+  ball: Int,
+  sold: Int,
+  burst: Int,
+  takings: Int,
+  refunds: Int,
+  spent: Int,
+  change: Int,
+}
+
 LedgerRow is fields.Fields
 
 fn ledger_row(index: Int) -> LedgerRow {
@@ -131,7 +140,8 @@ fn ledger_row(index: Int) -> LedgerRow {
     burst: night.burst,
     takings: night.takings,
     refunds: night.refunds,
-    net: night.net(),
+    spent: night.spent,
+    change: night.change(),
   }
 }
 
@@ -143,7 +153,8 @@ view Ledger() {
     column("burst", "Burst", numeric: true),
     column("takings", "Takings", numeric: true),
     column("refunds", "Refunds", numeric: true),
-    column("net", "After {money(rent)} rent", numeric: true),
+    column("spent", "Spent", numeric: true),
+    column("change", "Change after {money(rent)} rent", numeric: true),
   ]
   live table =
     data_table.table(@rows, row => "{row.ball}", @columns, default_sort: "-ball", is_paged: false)
@@ -159,7 +170,8 @@ view Ledger() {
       match field {
         "takings" => "{money(row.takings)}"
         "refunds" => "{money(row.refunds)}"
-        "net" => "{money(row.net)}"
+        "spent" => "{money(row.spent)}"
+        "change" => "{money(row.change)}"
         else => "{@table.cell_text(row, field)}"
       }
     }

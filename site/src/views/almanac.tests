@@ -38,7 +38,7 @@ test "the ledger has a row for each ball, with the latest first" {
   tab = open_season(launch() + [Move.open_ball, Move.open_ball])
   tab.click("Ledger")
   cells = tab.texts(css("tbody :is(td, th)")).filter(cell => not cell.is_empty())
-  expect cells.join(" ") == "2 17 8 £510 £120 £330 1 0 1 £0 £0 −£60"
+  expect cells.join(" ") == "2 17 8 £510 £120 £0 £330 1 0 1 £0 £0 £120 −£180"
 }
 
 test "the ledger says when it's empty" {
