@@ -36,6 +36,8 @@ pub data Person {
   idols: List<PersonId>,
 }
 
+pub fn Person.pet_look(self) -> Look { Look { shape: @pet_shape, sheen: @pet_sheen } }
+
 // What one person thinks of another.
 pub type Regard = idol | superior | equal | inferior
 

@@ -3,6 +3,7 @@ import random { Rng }
 import ./accounts { Accounts, refund_for, rent }
 import ./ball { Ball }
 import ./city { PersonId }
+import ./letters { Letter, letters_for }
 import ./looks { Look, all_looks }
 import ./market
 import ./moves { Move, Plan, Refusal }
@@ -32,6 +33,10 @@ pub type Game {
   // For each ball, how many people craved each look after it.
   pub readonly history: List<List<Int>> = [],
 
+  // This morning's letters, and everyone who has written this season.
+  pub readonly letters: List<Letter> = [],
+  pub readonly writers: List<PersonId> = [],
+
   bought: List<Recipe> = [],
   rng: Rng,
 }
@@ -50,6 +55,7 @@ pub fn Game.new(seed: Int) -> Game {
   var rng = random.new(seed)
   var game = Game { society: Society(edit rng), register: Register(), rng }
   for _ in 0..balls_before_opening { game.hold_ball() }
+  game.receive_letters()
   game
 }
 
@@ -61,6 +67,10 @@ pub fn Game.knows(self, recipe: Recipe) -> Bool { recipe.price() == 0 or @bought
 
 pub fn Game.can_make(self, look: Look) -> Bool {
   @knows(:shape(look.shape)) and @knows(:sheen(look.sheen))
+}
+
+pub fn Game.recipes_lacked(self, look: Look) -> List<Recipe> {
+  [Recipe.shape(look.shape), :sheen(look.sheen)].filter(recipe => not @knows(recipe))
 }
 
 // Why a move can't be made now, or none if it can.
@@ -146,6 +156,7 @@ pub fn Game.play(edit self, move: Move) {
     :open_ball => {
       @hold_ball()
       @settle_accounts()
+      @receive_letters()
     }
   }
 }
@@ -171,6 +182,11 @@ fn Game.settle_accounts(edit self) {
   @spent_today = 0
   @ledger.push(accounts)
   @gifts_left = gifts_per_ball
+}
+
+fn Game.receive_letters(edit self) {
+  @letters = letters_for(self)
+  @writers.extend(@letters.map(letter => letter.patron.id))
 }
 
 // The register as it would stand this evening, if the shops opened now.

@@ -1,0 +1,81 @@
+import ./city { PersonId }
+import ./game { season_length }
+import ./moves { Plan }
+import ./player { Player }
+import ./soap { Design }
+
+fn summaries(game: Game) -> List<Text> {
+  game.letters.map(letter => {
+    "{letter.patron.name}, {letter.request.name}, {letter.look().label()}, {letter.bond()}, {letter.fee()}"
+  })
+}
+
+test "the first morning's letters stay as they came, whatever is spent, until the ball" {
+  var game = Game(1)
+  first: List<Text> = [
+    "Lady Delphine Gossamer, exclusive, Azure Tulip, 100, 400",
+    "Lady Lavinia Puffett, craze, Rose Bell, 100, 500",
+    "Mrs Zenobia Ladle, entrance, Azure Bell, 100, 200",
+  ]
+  expect summaries(game) == first and game.letters.all(letter => letter.last_ball == 4)
+
+  design = Design { look: Look { shape: :bell, sheen: :rose }, soap: :suds }
+  game.play(:learn(:soap(:castile)))
+  game.play(:announce(Plan { design, size: 28, price: 30 }))
+  expect game.cash == 98 and summaries(game) == first
+  game.play(:open_ball)
+  expect game.letters.is_empty()
+}
+
+test "a look that takes exactly half the purse is still asked for" {
+  var game = Game(1)
+  design = Design { look: Look { shape: :bell, sheen: :rose }, soap: :suds }
+  size = each(30, 31)
+  game.play(:announce(Plan { design, size, price: 999 }))
+  for _ in 0..4 { game.play(:open_ball) }
+  expect (game.cash, game.letters.size) == if size == 30 { (200, 2) } else { (196, 0) }
+}
+
+// The ticket's rule, word for word: each letter is from the first person who meets all of it.
+fn plain_writers(game: Game, past: [PersonId]) -> List<Person> {
+  var writers = List<Person>()
+  for _ in 0..3 {
+    writer = game.society.people.first_where(person => {
+      (shape, sheen) = (person.pet_shape, person.pet_sheen)
+      var outlay = 100 + (shape.recipe_price + sheen.recipe_price) / 4
+      if not game.knows(:shape(shape)) { outlay += shape.recipe_price }
+      if not game.knows(:sheen(sheen)) { outlay += sheen.recipe_price }
+      person.rank != :clerks
+        and not past.has(person.id)
+        and shape.finery + sheen.finery >= person.rank.standard
+        and game.society.people.all(
+          other => game.society.liking(other.id, Look { shape, sheen }) < 30
+        )
+        and writers.all(earlier => (earlier.pet_shape, earlier.pet_sheen) != (shape, sheen))
+        and F64(outlay) <= F64(game.cash) / 2.0
+    }) else break
+
+    writers.push(writer)
+  }
+
+  writers
+}
+
+test "through a season, letters come just on a term's first morning, from the right people" {
+  var player = Player { game: Game(each(1..=4)) }
+  var past = List<PersonId>()
+  for held in 0..=season_length {
+    writers = if held is 0 | 4 | 8 | 12 | 16 { plain_writers(player.game, past) } else { [] }
+    expect player.game.letters.map(letter => letter.patron) == writers
+    for at, letter in player.game.letters {
+      expect letter.request == [Request.exclusive, :craze, :entrance][at]
+      expect letter.last_ball == held + 4
+      past.push(letter.patron.id)
+    }
+
+    player.prepare()
+    player.attempt(:open_ball)
+  }
+
+  expect past.size > 9
+}
