@@ -101,7 +101,7 @@ fn make_move(tab: BrowserTab, move: Move, game: Game) {
       tab.press("enter")
     }
     :open_ball => tab.click("Open the ball")
-    :learn(_) => panic("no step buys a recipe")
+    :learn(_) | :accept(_) => panic("no step buys a recipe or accepts a letter")
   }
 }
 

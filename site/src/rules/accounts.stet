@@ -10,6 +10,7 @@ pub data Accounts {
   burst: Int = 0,
   refunds: Int = 0,
   spent: Int = 0,  // It had left the purse before the ball.
+  commission: Int = 0,  // The bond and the fee, if one was kept.
 }
 
 // A buyer whose gown bursts before the ball gets half her money back.
@@ -42,7 +43,7 @@ pub fn Accounts.of(outfits: [Outfit?]) -> Accounts {
 }
 
 // What the night itself does to the purse.
-pub fn Accounts.net(self) -> Int { @takings - @refunds - rent }
+pub fn Accounts.net(self) -> Int { @takings - @refunds + @commission - rent }
 
 // The whole change in the purse, from one morning to the next.
 pub fn Accounts.change(self) -> Int { @net() - @spent }

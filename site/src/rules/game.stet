@@ -3,6 +3,7 @@ import random { Rng }
 import ./accounts { Accounts, refund_for, rent }
 import ./ball { Ball }
 import ./city { PersonId }
+import ./commission { Commission, Settlement, Showing }
 import ./letters { Letter, letters_for }
 import ./looks { Look, all_looks }
 import ./market
@@ -36,6 +37,10 @@ pub type Game {
   // This morning's letters, and everyone who has written this season.
   pub readonly letters: List<Letter> = [],
   pub readonly writers: List<PersonId> = [],
+
+  // The commission that's open, and those that have been kept or lost.
+  pub readonly commission: Commission? = none,
+  pub readonly settlements: List<Settlement> = [],
 
   bought: List<Recipe> = [],
   rng: Rng,
@@ -84,6 +89,7 @@ pub fn Game.refusal(self, move: Move) -> Refusal? {
     :announce(plan) => @refusal_to_announce(plan)
     :reprice(id, _) | :withdraw(id) | :give(id, _) if not @is_selling(id) => :not_on_sale
     :give(id, person) => @refusal_of_gift(id, person)
+    :accept(patron) => @refusal_to_accept(patron)
     else => none
   }
 }
@@ -108,6 +114,17 @@ fn Game.refusal_of_gift(self, id: Int, person: PersonId) -> Refusal? {
   if @register.gowns.has(person) { return :already_dressed }
   if @society.liking(person, @register.editions[id].design.look) < indifference { return :unwanted }
   if @gifts_left == 0 { :no_gifts_left } else { none }
+}
+
+fn Game.letter_from(self, patron: PersonId) -> Letter? {
+  @letters.first_where(letter => letter.patron.id == patron)
+}
+
+// Letters last for one morning, so any commission that's open is from this term.
+fn Game.refusal_to_accept(self, patron: PersonId) -> Refusal? {
+  letter = @letter_from(patron) else return :no_letter
+  if @commission is not none { return :already_engaged }
+  if letter.bond() > @cash { :too_dear } else { none }
 }
 
 pub fn Game.play(edit self, move: Move) {
@@ -153,6 +170,10 @@ pub fn Game.play(edit self, move: Move) {
     :reprice(id, price) => @register.reprice(id, price)
     :withdraw(id) => @register.withdraw(id)
     :give(id, person) => if @register.issue(id, person, 0) { @gifts_left -= 1 }
+    :accept(patron) => if @letter_from(patron) is some(letter) {
+      @spend(letter.bond())
+      @commission = Commission { letter }
+    }
     :open_ball => {
       @hold_ball()
       @settle_accounts()
@@ -177,11 +198,23 @@ fn Game.hold_ball(edit self) {
 }
 
 fn Game.settle_accounts(edit self) {
-  accounts = Accounts { ..Accounts.of(@society.last_ball.outfits), spent: @spent_today }
+  trade = Accounts.of(@society.last_ball.outfits)
+  commission = @judge_commission(@cash + trade.net() < 0)
+  accounts = Accounts { ..trade, spent: @spent_today, commission }
   @cash += accounts.net()
   @spent_today = 0
   @ledger.push(accounts)
   @gifts_left = gifts_per_ball
+}
+
+// Returns what it pays.
+fn Game.judge_commission(edit self, is_short_of_rent: Bool) -> Int {
+  edit open = @commission else return 0
+  open.showings.push(Showing.of(open.letter, @society.last_ball.outfits, @society))
+  settlement = Settlement { commission: open, ending: open.ending(is_short_of_rent) else return 0 }
+  @commission = none
+  @settlements.push(settlement)
+  settlement.payment()
 }
 
 fn Game.receive_letters(edit self) {
@@ -214,7 +247,7 @@ pub fn Game.first_day_sales(self, plan: Plan) -> Int {
   register.editions[id].owners.size
 }
 
-// Whether the rent would go unpaid if every gown that can burst did.
+// Whether the rent would go unpaid if every gown that can burst did, and no commission paid.
 pub fn Game.risks_ruin(self) -> Bool {
   var least = @cash
   for _, id in @orders() {

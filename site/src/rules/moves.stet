@@ -18,6 +18,7 @@ pub type Move =
   | reprice(edition: Int, price: Price)
   | withdraw(edition: Int)
   | give(edition: Int, person: PersonId)
+  | accept(patron: PersonId)
   | open_ball
 
 pub Plan is Json
@@ -35,4 +36,6 @@ pub table Refusal | reason: Str {
   no_gifts_left   | "You've given all your gifts for this ball."
   already_dressed | "She already has a gown for this ball."
   unwanted        | "She wouldn't be seen in it."
+  no_letter       | "You have no letter from her this morning."
+  already_engaged | "You can accept only one letter a term."
 }

@@ -3,8 +3,9 @@
 import random { Rng }
 import ./accounts { is_true_account, rent }
 import ./ball { is_her_own, saw_truly }
-import ./city { PersonId }
+import ./city { Person, PersonId }
 import ./game { Game, gifts_per_ball, season_length, window_size }
+import ./letters { Letter }
 import ./market { has_only_sold, was_served }
 import ./moves { Move, Plan, wand_fee }
 import ./register { Edition, Gown, Register, keeps_promises }
@@ -21,6 +22,9 @@ pub spec fn allows(game: Game, move: Move) -> Bool {
     :announce(plan) => may_announce(game, plan)
     :reprice(id, _) | :withdraw(id) => editions.get(id) is some(edition) and is_in_window(edition)
     :give(id, person) => editions.get(id) is some(edition) and may_give(game, edition, person)
+    :accept(patron) => game.commission is none
+      and letter_from(patron, game) is some(letter)
+      and bond_of(letter.patron) <= game.cash
     :open_ball => true
   }
 }
@@ -51,11 +55,15 @@ spec fn may_give(game: Game, edition: Edition, person: PersonId) -> Bool {
     and game.society.liking(person, edition.design.look) >= indifference
 }
 
+spec fn letter_from(patron: PersonId, game: Game) -> Letter? {
+  game.letters.first_where(letter => letter.patron.id == patron)
+}
+
 // What a move does, if it's allowed. `dice` are the game's own, from before the move.
 pub spec fn has_made(move: Move, before: Game, after: Game, dice: Rng) -> Bool {
   (was, now) = (before.register, after.register)
   is_done = match move {
-    :learn(_) => now == was
+    :learn(_) | :accept(_) => now == was
     :announce(plan) => has_announced(plan, was, now)
     :reprice(id, price) => was.editions.get(id) is some(edition)
       and has_amended(id, Edition { ..edition, price }, was, now)
@@ -138,12 +146,13 @@ pub spec fn has_paid_for(move: Move, before: Game, after: Game) -> Bool {
       and is_true_account(night, after.society.last_ball.outfits)
       and night.spent == before.spent_today
       and after.spent_today == 0
-      and after.cash == before.cash + night.takings - night.refunds - rent
+      and after.cash == before.cash + night.takings - night.refunds + night.commission - rent
   }
 
   spent = match move {
     :learn(recipe) => price_of(recipe)
     :announce(plan) => cost_of(plan)
+    :accept(patron) if letter_from(patron, before) is some(letter) => bond_of(letter.patron)
     else => 0
   }
 
@@ -163,6 +172,10 @@ pub spec fn price_of(recipe: Recipe) -> Int {
 spec fn cost_of(plan: Plan) -> Int {
   look = plan.design.look
   wand_fee + plan.size * (look.shape.cost + look.sheen.cost + plan.design.soap.cost)
+}
+
+pub spec fn bond_of(patron: Person) -> Int {
+  100 + (patron.pet_shape.recipe_price + patron.pet_sheen.recipe_price) / 4
 }
 
 // Its number has been used up, and nobody holds it.

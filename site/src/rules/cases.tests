@@ -1,0 +1,83 @@
+// Seasons in the city of seed 1 that the tests of commissions share. Each is a list of moves.
+import ./city { PersonId }
+import ./game { Game }
+import ./letters { Request }
+import ./looks { Look }
+import ./moves { Move, Plan }
+import ./soap { Design }
+
+pub const azure_tulip = Look { shape: :tulip, sheen: :azure }
+pub const azure_bell = Look { shape: :bell, sheen: :azure }
+pub const rose_tulip = Look { shape: :tulip, sheen: :rose }
+pub const rose_bell = Look { shape: :bell, sheen: :rose }
+
+pub data Script { game: Game, moves: List<Move> = [] }
+
+// The first morning, once that letter has been accepted.
+pub fn accepting(request: Request) -> Script {
+  var script = Script { game: Game(1) }
+  script.play(:accept(script.game.letters[Int(request)].patron.id))
+  script
+}
+
+pub fn Script.play(edit self, move: Move) {
+  expect @game.refusal(move) is none
+  @game.play(move)
+  @moves.push(move)
+}
+
+pub fn Script.id_of(self, name: Str) -> PersonId {
+  @game.society.people.first_where(person => person.name == name)?.id else panic("no such person")
+}
+
+pub fn Script.announce(edit self, size: Int, look: Look, price: Int = 30, gifts: List<Text> = []) {
+  id = @game.register.editions.size
+  @play(:announce(Plan { design: Design { look, soap: :suds }, size, price }))
+  for name in gifts { @play(:give(id, @id_of(name))) }
+}
+
+// Returns the purse after it.
+pub fn Script.ball(edit self) -> Int {
+  @play(:open_ball)
+  @game.cash
+}
+
+// Each of these stops on the morning of a ball.
+
+// It's kept at the fourth ball from now.
+pub fn good_exclusive() -> Script {
+  var script = accepting(:exclusive)
+  script.announce(20, azure_tulip, price: 60, gifts: ["Lady Jemima Lather", "Lady Delphine Gossamer"])
+  script
+}
+
+pub fn spoiled_exclusive() -> Script {
+  var script = accepting(:exclusive)
+  script.announce(1, azure_tulip, gifts: ["Mrs Zenobia Ladle"])
+  script
+}
+
+pub fn good_craze() -> Script {
+  var script = accepting(:craze)
+  script.announce(2, rose_bell, gifts: ["Lady Delphine Gossamer", "Lady Sidonie Puffett"])
+  expect script.ball() == 392
+  script.announce(20, rose_bell)
+  expect script.ball() == 707
+  script.announce(40, rose_bell)
+  script
+}
+
+pub fn lucky_entrance() -> Script {
+  var script = accepting(:entrance)
+  script.announce(3, azure_bell, price: 42, gifts: ["Lady Zenobia Wisp"])
+  expect script.ball() == 388
+  script
+}
+
+pub fn penniless_entrance() -> Script {
+  var script = accepting(:entrance)
+  script.announce(2, azure_bell, price: 42, gifts: ["Mrs Mirabel Glisten"])
+  expect script.ball() == 392
+  script.announce(88, rose_tulip, price: 999, gifts: ["Mrs Jemima Glisten"])
+  script
+}
