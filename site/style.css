@@ -54,7 +54,8 @@ button.primary:not(:disabled):hover { filter: brightness(1.08) }
 input[role=combobox] { width: 100%; min-height: 1.75rem; padding-block: 0; font-size: 0.85rem }
 .floating-panel.people { min-width: 18rem }
 
-/* On a phone, a toast stays clear of the button for the ball. */
+/* On a phone, a toast stays clear of the button for the ball, as does whatever is scrolled to. */
 @media (max-width: 40rem) {
+  :root { scroll-padding-bottom: 3.5rem }
   .toasts { --toasts-inset: auto 1rem 4rem auto }
 }

@@ -10,11 +10,15 @@ import ./views/calling_card { CallingCard }
 import ./views/finale { Finale }
 import ./views/gazette { Advice, Gazette }
 import ./views/masthead { Masthead }
+import ./views/post { Post }
 import ./views/windows { Windows }
 
 view Page() {
   <div class="house dark">
     <Masthead/>
+    if not season.is_at_ball and not season.game.letters.is_empty() {
+      <Post key={(season.seed, season.game.ledger.size)}/>
+    }
     <main>
       <div class="workroom" inert={season.is_at_ball}><Atelier key={season.seed}/></div>
       <div class="stage">

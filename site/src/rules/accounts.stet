@@ -9,7 +9,7 @@ pub data Accounts {
   takings: Int = 0,
   burst: Int = 0,
   refunds: Int = 0,
-  spent: Int = 0,  // It had left the purse before the ball.
+  spent: Int = 0,       // It had left the purse before the ball.
   commission: Int = 0,  // The bond and the fee, if one was kept.
 }
 

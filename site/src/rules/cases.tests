@@ -47,7 +47,10 @@ pub fn Script.ball(edit self) -> Int {
 // It's kept at the fourth ball from now.
 pub fn good_exclusive() -> Script {
   var script = accepting(:exclusive)
-  script.announce(20, azure_tulip, price: 60, gifts: ["Lady Jemima Lather", "Lady Delphine Gossamer"])
+  script.announce(20, azure_tulip, price: 60, gifts: [
+    "Lady Jemima Lather",
+    "Lady Delphine Gossamer",
+  ])
   script
 }
 
