@@ -7,6 +7,7 @@ import ./views/almanac { Almanac }
 import ./views/atelier { Atelier }
 import ./views/ballroom { Ballroom }
 import ./views/calling_card { CallingCard }
+import ./views/engagement { Engagement }
 import ./views/finale { Finale }
 import ./views/gazette { Advice, Gazette }
 import ./views/masthead { Masthead }
@@ -19,6 +20,7 @@ view Page() {
     if not season.is_at_ball and not season.game.letters.is_empty() {
       <Post key={(season.seed, season.game.ledger.size)}/>
     }
+    if season.game.commission is some(commission) { <Engagement commission={commission}/> }
     <main>
       <div class="workroom" inert={season.is_at_ball}><Atelier key={season.seed}/></div>
       <div class="stage">

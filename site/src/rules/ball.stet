@@ -2,7 +2,7 @@
 import random { Rng }
 import ./city { Person, PersonId, Rank, Regard, population }
 import ./looks { Look }
-import ./register { Gown, Maker, Register, rare_size }
+import ./register { Edition, Gown, Maker, Register, rare_size }
 import ./soap { Luck, hours_until_ball, luck_count }
 import ./taste { Sighting }
 
@@ -133,15 +133,26 @@ spec fn is_judged_rightly(
     and sighting.is_rare == outfit.is_rare
 }
 
+// What everyone would arrive in, if no gown burst.
+pub fn lasting_outfits(register: Register) -> List<Outfit?> {
+  List.filled_by(population, id => register.gowns.get(id).map(gown => {
+    outfit_of(gown, register.editions[gown.edition], hours_until_ball)
+  }))
+}
+
 fn blow(register: Register, owner: PersonId, edit rng: Rng) -> Outfit? {
   gown = try register.gowns.get(owner)
   edition = register.editions[gown.edition]
+  outfit_of(gown, edition, edition.design.lifetime(rng.below(luck_count)))
+}
+
+fn outfit_of(gown: Gown, edition: Edition, lifetime: Int) -> Outfit {
   Outfit {
     gown,
     maker: edition.maker,
     look: edition.design.look,
     is_rare: edition.size <= rare_size,
-    lifetime: edition.design.lifetime(rng.below(luck_count)),
+    lifetime,
   }
 }
 

@@ -1,7 +1,7 @@
 // A season. It follows from a seed and the player's moves, with no other source of chance.
 import random { Rng }
 import ./accounts { Accounts, refund_for, rent }
-import ./ball { Ball }
+import ./ball { Ball, lasting_outfits }
 import ./city { PersonId }
 import ./commission { Commission, Settlement, Showing }
 import ./letters { Letter, letters_for }
@@ -237,6 +237,11 @@ pub fn Game.orders(self) -> Map<PersonId, Int> {
   }
 
   orders
+}
+
+// Who would arrive in a letter's look, if the shops opened now and every gown lasted.
+pub fn Game.forecast(self, letter: Letter) -> Showing {
+  Showing.of(letter, lasting_outfits(@after_shopping()), @society)
 }
 
 pub fn Game.first_day_sales(self, plan: Plan) -> Int {

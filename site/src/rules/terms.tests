@@ -55,6 +55,25 @@ fn plain_ending(letter: Letter, nights: [(Game, Game)]) -> Ending? {
   if nights.any(((_, after)) => after.cash < 0) { :ruined } else { none }
 }
 
+// The forecast has everyone who had the look that night, whether or not her gown lasted.
+fn check_forecast(letter: Letter, morning: Game, after: Game) {
+  (patron, outfits) = (letter.patron, after.society.last_ball.outfits)
+  owners = after.society.people.filter(guest => outfits[guest.id]?.look == letter.look())
+  buyers = owners.filter(guest => {
+    outfits[guest.id]?.maker == :house and not morning.register.gowns.has(guest.id)
+  })
+
+  spoilers = match letter.request {
+    :exclusive => owners.filter(guest => Int(guest.rank) > Int(patron.rank))
+    :craze => []
+    :entrance => owners.filter(guest => guest != patron)
+  }
+
+  forecast = morning.forecast(letter)
+  expect forecast.buyers == buyers.size and forecast.is_patron_a_buyer == buyers.has(patron)
+  expect forecast.spoilers == spoilers.map(guest => guest.id)
+}
+
 // Plays until the commission is settled, beside a twin who makes the same moves without it.
 fn try_letter(letter: Letter, start: Game, edit rng: Rng) -> Ending {
   var player = Player { game: start }, twin = copy start
@@ -65,6 +84,7 @@ fn try_letter(letter: Letter, start: Game, edit rng: Rng) -> Ending {
     chase(letter, edit player, edit rng)
     morning = copy player.game
     player.attempt(:open_ball)
+    check_forecast(letter, morning, player.game)
     nights.push((morning, player.game))
     for move in player.moves { twin.play(move) }
 

@@ -33,8 +33,8 @@ summary small { font-weight: 400; color: var(--muted-foreground) }
 .facts div { display: flex; align-items: baseline; gap: 0.3rem }
 
 footer { display: flex; flex-wrap: wrap; align-items: center; gap: 0.2rem 0.35rem; font-family: var(--font-sans) }
-button { border: 1px solid #65563f; background: none; color: inherit }
-button:enabled:hover { background: #2a211818 }
-button:focus-visible { outline-color: #2a2118 }
-.accept:enabled, .accept:enabled:hover { border-color: #8c1d2c; background: #8c1d2c; color: #fff }
+footer :global(button) { border: 1px solid #65563f; background: none; color: inherit }
+footer :global(button:enabled:hover) { background: #2a211818 }
+footer :global(button:focus-visible) { outline-color: #2a2118 }
+footer .accept:enabled, footer .accept:enabled:hover { border-color: #8c1d2c; background: #8c1d2c; color: #fff }
 .reply { font-size: 0.78rem }

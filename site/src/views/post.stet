@@ -1,11 +1,11 @@
 // The letters that have come this morning.
 import icons { Icon }
-import ../desk
 import ../draw/bubble { hue_of }
 import ../rules/briefing { lack_for, terms_of }
 import ../rules/letters { Letter }
 import ../rules/words { money }
 import ../season
+import ./errands { Errands }
 
 pub view Post() {
   live letters = season.game.letters
@@ -60,23 +60,4 @@ view Sheet(letter: Letter) {
       </small>
     </footer>
   </article>
-}
-
-view Errands(letter: Letter) {
-  fn call_on_patron() {
-    desk.visit(letter.patron.id)
-    Window.scroll_into_view("card")
-  }
-
-  fn try_on() {
-    desk.study(letter.look())
-    Window.scroll_into_view("atelier")
-  }
-
-  <button class="small" aria-label="Call on her: {letter.patron.name}" on.click={call_on_patron()}>
-    "Call on her"
-  </button>
-  <button class="small" aria-label="Try it on: {letter.look().label()}" on.click={try_on()}>
-    "Try it on"
-  </button>
 }
