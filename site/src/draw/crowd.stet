@@ -1,7 +1,7 @@
 // The two hundred, with what they wore and what they feel.
 import browser
 import ./bubble { Bubble, hue_of }
-import ./pen { Pen }
+import ./pen { Pen, fill_circle, stroke_line }
 import ./scene { Feeling, Figure }
 import ./seating { Spot, back_to_front, spots }
 import ./sprites { complexions, stamp }
@@ -34,6 +34,23 @@ pub fn paint_crowd(pen: Pen, figures: [Figure], seconds: F64) {
   for id, figure in figures {
     if figure.feeling is some(feeling) { paint_feeling(pen, feeling, spots[id]) }
   }
+}
+
+// A sealed letter floats over her head.
+pub fn mark_patron(pen: Pen, spot: Spot) {
+  pen.save()
+  pen.translate(spot.x, spot.y - spot.stature - 11.0)
+  pen.fill_style = "#fbf5e6"
+  pen.shadow_color = "#ffd666"
+  pen.shadow_blur = 12
+  pen.fill_rect(-15, -10, 30, 20)
+  pen.shadow_blur = 0
+  pen.stroke_style = "#65563f"
+  pen.line_width = 1
+  for side in [-15.0, 15.0] { stroke_line(pen, side, -10.0, 0.0, 1.0) }
+  pen.fill_style = "#b3182f"
+  fill_circle(pen, 0.0, 1.0, 4.5)
+  pen.restore()
 }
 
 fn paint_wrapping(pen: Pen, spot: Spot, seconds: F64) {

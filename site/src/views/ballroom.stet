@@ -3,20 +3,22 @@ import browser
 import extra/zoomable { Zoomable }
 import ../desk
 import ../draw/bubble { hue_of }
-import ../draw/crowd { paint_crowd }
+import ../draw/crowd { mark_patron, paint_crowd }
 import ../draw/hall { paint_hall }
 import ../draw/pageant { act_at, figures_at, paint_pageant }
 import ../draw/pen { Pen, Point, animate }
 import ../draw/scene { Figure, figures_of }
 import ../draw/seating
 import ../draw/ties { paint_ties }
-import ../rules/city { PersonId, population }
+import ../rules/city { Person, PersonId, population }
 import ../rules/looks { Look }
 import ../season
 import ./person_picker { PersonPicker }
 
 var hovered: PersonId? = none
 live figures = figures_of(season.game, desk.traced)
+
+live patron: Person? = season.game.commission?.letter.patron
 
 live figures_after: List<Figure> = if season.outcome is some(after) {
   figures_of(after, desk.traced)
@@ -29,12 +31,18 @@ fn paint(pen: Pen, seconds: F64) {
   if season.outcome is some(after) {
     ball = after.society.last_ball
     paint_crowd(pen, figures_at(ball, @figures, @figures_after, season.seconds_into_ball), seconds)
+    paint_patron(pen)
     return paint_pageant(pen, ball, season.seconds_into_ball)
   }
 
   paint_crowd(pen, @figures, seconds)
+  paint_patron(pen)
   id = @hovered else desk.visited else return
   paint_ties(pen, season.game.society.people[id], season.game.society.people, seconds)
+}
+
+fn paint_patron(pen: Pen) {
+  if @patron is some(patron) { mark_patron(pen, seating.spots[patron.id]) }
 }
 
 fn person_under(event: PointerEvent) -> PersonId? {
@@ -110,6 +118,7 @@ pub view Ballroom() {
     } else {
       "Hearts show the sheen she craves most. Gowns are from the last ball. Gold bubbles are gifts."
     }
+    if @patron is not none and not season.is_at_ball { <span>"A letter marks your patron."</span> }
   </p>
 }
 

@@ -1,6 +1,7 @@
 import test_tabs { BrowserTab, TestColor, css, wait }
 import ../draw/seating { spots }
 import ../helpers { game_after, launch, open_season, rose_bell }
+import ../rules/cases { accepting }
 import ../rules/looks { Look }
 import ../rules/moves { Move }
 
@@ -64,4 +65,27 @@ test "the legend counts those who crave a look, are off it and miss it" {
   expect Set.of([craving, off, nostalgic, grand]).size == 4
   expect tab.texts(css("#legend span"))
     == ["♥ {craving} craving it", "✕ {off} off it", "✦ {nostalgic} nostalgic", "{grand} too grand"]
+}
+
+test "the patron is marked while her commission is open, and nobody else is" {
+  set_time_limit(120s)
+  script = accepting(:entrance)
+  tab = open_season(script.moves + List.filled(3, Move.open_ball))
+  writers = script.game.letters.map(letter => letter.patron.id)
+  wait(500ms)
+  expect writers.map(id => is_marked(tab, id)) == [false, false, true]
+  expect tab.is_visible("A letter marks your patron.")
+
+  tab.click("Open the ball")
+  wait(500ms)
+  expect is_marked(tab, writers[2])
+  tab.click("Skip to morning")
+  wait(500ms)
+  expect not is_marked(tab, writers[2]) and not tab.is_visible("A letter marks your patron.")
+}
+
+// Whether there's a red seal over her head.
+fn is_marked(tab: BrowserTab, id: Int) -> Bool {
+  color = color_on(tab, id, 0.0, 1.0 + 10.0 / spots[id].stature)
+  color.r > 160 and color.g < 40 and color.b < 60
 }
