@@ -37,4 +37,4 @@ footer :global(button) { border: 1px solid #65563f; background: none; color: inh
 footer :global(button:enabled:hover) { background: #2a211818 }
 footer :global(button:focus-visible) { outline-color: #2a2118 }
 footer .accept:enabled, footer .accept:enabled:hover { border-color: #8c1d2c; background: #8c1d2c; color: #fff }
-.reply { font-size: 0.78rem }
+.reply { flex: 1 1 7rem; font-size: 0.78rem; line-height: 1.1 }
