@@ -48,6 +48,9 @@ pub data Commission { letter: Letter, showings: List<Showing> = [] }
 
 pub fn Commission.balls_left(self) -> Int { term_length - @showings.size }
 
+// The number of the latest ball that it was judged at, or of the one before its term.
+pub fn Commission.latest_ball(self) -> Int { @letter.last_ball - @balls_left() }
+
 // The balls that count toward an exclusive.
 pub fn Commission.good_balls(self) -> Int {
   @showings.count(showing => showing.buyers >= exclusive_buyers)

@@ -1,5 +1,8 @@
 // What the morning paper makes of the last ball.
 import ./accounts { Accounts }
+import ./briefing { first_names }
+import ./city { Person }
+import ./commission { Commission, Settlement, craze_size, exclusive_balls, exclusive_buyers }
 import ./game { Game, gifts_per_ball, season_length }
 import ./rivals { worth_copying }
 import ./society { Society }
@@ -37,6 +40,55 @@ fn headline_for(craze: Craze, is_remembered: Bool) -> Text? {
   if is_remembered and craze.had_collapsed() { return "Remember the {name}?" }
   if craze.now() >= worth_copying { return "The city is mad for the {name}" }
   if craze.before() == 0 { "Who was that in the {name}?" } else { "The {name} catches on" }
+}
+
+pub data Report { headline: Text, detail: Text }
+
+// How a commission ended, if one did at the last ball.
+pub fn commission_report(game: Game) -> Report? {
+  settled = try game.settlements.last()
+  if settled.commission.latest_ball() != game.ledger.size { return none }
+  letter = settled.commission.letter
+  why = reason_for(settled, game.society.people)
+  if settled.ending == :kept {
+    return Report {
+      headline: "{letter.patron.name}'s commission is kept",
+      detail: "{why} You have your {money(letter.bond())} bond back, and a fee of {money(letter.fee())}.",
+    }
+  }
+
+  Report {
+    headline: "{letter.patron.name}'s commission is lost",
+    detail: "{why} She keeps your {money(letter.bond())} bond.",
+  }
+}
+
+fn reason_for(settled: Settlement, people: [Person]) -> Text {
+  Commission { letter, showings } = settled.commission
+  (name, last) = (letter.look().label(), showings[showings.size - 1])
+  match (settled.ending, letter.request) {
+    (:kept, :exclusive) => "At least {exclusive_buyers} buyers arrived in the {name} at {exclusive_balls} balls, and nobody below her rank did."
+    (:kept, :craze) => "A buyer arrived in the {name}, and now {last.craving} crave it."
+    (:kept, :entrance) => "She bought the {name}, and was the only one to arrive in it."
+    (:spoiled, _) => "The {name} was seen below her rank, on {first_names(last.spoilers, people)}."
+    (:expired, _) => "Time ran out. {shortfall_of(settled.commission)}"
+    (:ruined, _) => "The house was ruined before her terms were met."
+  }
+}
+
+fn shortfall_of(commission: Commission) -> Text {
+  (name, showings) = (commission.letter.look().label(), commission.showings)
+  match commission.letter.request {
+    :exclusive => "Enough buyers arrived in the {name} at {commission.good_balls()} of the {exclusive_balls} balls needed."
+    :craze => {
+      most = showings.filter(showing => showing.buyers > 0).map(showing => showing.craving).max()
+        else return "No buyer ever arrived in the {name}."
+      "After a buyer arrived in the {name}, at most {most} craved it, of the {craze_size} needed."
+    }
+    :entrance if showings.any(showing => showing.is_patron_a_buyer) =>
+      "Whenever she arrived in the {name} as a buyer, someone else wore it too."
+    :entrance => "She never arrived in the {name} as a buyer."
+  }
 }
 
 pub fn trade_report(night: Accounts) -> Text {

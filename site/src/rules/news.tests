@@ -1,3 +1,5 @@
+import ./cases { Script, accepting, good_craze, good_exclusive, lucky_entrance, rose_bell }
+import ./commission { Showing }
 import ./looks { Look, all_looks }
 import ./moves { Plan }
 import ./player { play_season }
@@ -96,4 +98,44 @@ test "whatever has been given away, she suggests only what can still be done" {
   for ending in ["could revive it.", "nobody is selling it."] {
     expect heard.any(words => words.ends_with(ending))
   }
+}
+
+fn report_after(balls: Int, take script: Script) -> Text? {
+  for _ in 0..balls { _ = script.ball() }
+  commission_report(script.game)?.detail
+}
+
+test "the paper says why a commission was kept, on the next morning only" {
+  expect report_after(4, good_exclusive())
+    == "At least 3 buyers arrived in the Azure Tulip at 3 balls, and nobody below her rank did. You have your £100 bond back, and a fee of £400."
+  expect report_after(1, good_craze())
+    == "A buyer arrived in the Rose Bell, and now 115 crave it. You have your £100 bond back, and a fee of £500."
+  expect report_after(1, lucky_entrance())
+    == "She bought the Azure Bell, and was the only one to arrive in it. You have your £100 bond back, and a fee of £200."
+  expect report_after(each(0, 2), good_craze()) is none
+}
+
+test "the paper says why a commission was lost" {
+  expect report_after(4, accepting(:exclusive))
+    == "Time ran out. Enough buyers arrived in the Azure Tulip at 0 of the 3 balls needed. She keeps your £100 bond."
+  expect report_after(4, accepting(:craze))
+    == "Time ran out. No buyer ever arrived in the Rose Bell. She keeps your £100 bond."
+  expect report_after(4, accepting(:entrance))
+    == "Time ran out. She never arrived in the Azure Bell as a buyer. She keeps your £100 bond."
+
+  var reckless = accepting(:craze)
+  reckless.announce(115, rose_bell)
+  expect report_after(1, reckless)
+    == "The house was ruined before her terms were met. She keeps your £100 bond."
+}
+
+test "a near miss is told by the nights that could have counted" {
+  letters = Game(1).letters
+  near = Showing { buyers: 2, is_patron_a_buyer: true, spoilers: [30], craving: 99 }
+  unworn = Showing { buyers: 0, is_patron_a_buyer: false, spoilers: [], craving: 140 }
+  showings: List<Showing> = [near, unworn, Showing { ..near, craving: 20 }, unworn]
+  expect shortfall_of(Commission { letter: letters[1], showings })
+    == "After a buyer arrived in the Rose Bell, at most 99 craved it, of the 100 needed."
+  expect shortfall_of(Commission { letter: letters[2], showings })
+    == "Whenever she arrived in the Azure Bell as a buyer, someone else wore it too."
 }

@@ -127,6 +127,7 @@ data LedgerRow {
   takings: Int,
   refunds: Int,
   spent: Int,
+  commission: Int,
   change: Int,
 }
 
@@ -141,6 +142,7 @@ fn ledger_row(index: Int) -> LedgerRow {
     takings: night.takings,
     refunds: night.refunds,
     spent: night.spent,
+    commission: night.commission,
     change: night.change(),
   }
 }
@@ -148,17 +150,19 @@ fn ledger_row(index: Int) -> LedgerRow {
 view Ledger() {
   live rows = List.filled_by(season.game.ledger.size, index => ledger_row(index))
   live columns = [
-    column("ball", "Ball"),
-    column("sold", "Sold", numeric: true),
-    column("burst", "Burst", numeric: true),
-    column("takings", "Takings", numeric: true),
-    column("refunds", "Refunds", numeric: true),
-    column("spent", "Spent", numeric: true),
-    column("change", "Change after {money(rent)} rent", numeric: true),
+    column("ball", "Ball", width: 72),
+    column("sold", "Sold", width: 72, numeric: true),
+    column("burst", "Burst", width: 76, numeric: true),
+    column("takings", "Takings", width: 92, numeric: true),
+    column("refunds", "Refunds", width: 94, numeric: true),
+    column("spent", "Spent", width: 84, numeric: true),
+    column("commission", "Commission", width: 120, numeric: true),
+    column("change", "Change", width: 94, numeric: true),
   ]
   live table =
     data_table.table(@rows, row => "{row.ball}", @columns, default_sort: "-ball", is_paged: false)
 
+  <p class="caption">"Each change in the purse is after {money(rent)} rent"</p>
   <data_table.Table
     table={@table}
     label="Each ball's accounts"
@@ -171,6 +175,7 @@ view Ledger() {
         "takings" => "{money(row.takings)}"
         "refunds" => "{money(row.refunds)}"
         "spent" => "{money(row.spent)}"
+        "commission" => "{money(row.commission)}"
         "change" => "{money(row.change)}"
         else => "{@table.cell_text(row, field)}"
       }

@@ -1,5 +1,6 @@
 import test_tabs { css, wait }
 import ../helpers { game_after, launch, open_season, rose_bell, text_of }
+import ../rules/cases { good_exclusive }
 import ../rules/moves { Move }
 
 with test_tabs
@@ -38,7 +39,16 @@ test "the ledger has a row for each ball, with the latest first" {
   tab = open_season(launch() + [Move.open_ball, Move.open_ball])
   tab.click("Ledger")
   cells = tab.texts(css("tbody :is(td, th)")).filter(cell => not cell.is_empty())
-  expect cells.join(" ") == "2 17 8 £510 £120 £0 £330 1 0 1 £0 £0 £120 −£180"
+  expect cells.join(" ") == "2 17 8 £510 £120 £0 £0 £330 1 0 1 £0 £0 £120 £0 −£180"
+}
+
+test "the ledger has the bond that was spent, and what the commission paid" {
+  tab = open_season(good_exclusive().moves + List.filled(4, Move.open_ball))
+  tab.click("Ledger")
+  cells = tab.texts(css("tbody :is(td, th)")).filter(cell => not cell.is_empty())
+  expect tab.texts(css("thead th"))[5..] == ["Spent", "Commission", "Change"]
+  expect cells.chunks(8).map(row => row[5..].join(" "))
+    == ["£0 £500 £650", "£0 £0 £270", "£0 £0 £360", "£220 £0 −£280"]
 }
 
 test "the ledger says when it's empty" {
