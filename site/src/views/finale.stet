@@ -28,6 +28,8 @@ pub view Finale() {
 }
 
 view Summary() {
+  live kept = season.game.settlements.count(settled => settled.ending == :kept)
+
   if signature_look(season.game.register) is some(look) {
     <div class="portrait"><Model look={look}/></div>
     <p>"They'll remember you for the {look.label()}, for a week or two."</p>
@@ -37,6 +39,7 @@ view Summary() {
     <div><dt>"Gowns sold"</dt><dd>{season.game.ledger.sum(night => night.sold)}</dd></div>
     <div><dt>"Burst unseen"</dt><dd>{season.game.ledger.sum(night => night.burst)}</dd></div>
   </dl>
+  <p id="commissions">"Commissions: {@kept} kept, {season.game.settlements.size - @kept} lost."</p>
   if season.game.is_ruined() {
     <p class="muted">"The rent went unpaid, and the bailiffs have taken the soap."</p>
   } else if next_title(season.game.cash) is some(next) {

@@ -1,5 +1,6 @@
 import test_tabs { css }
 import ../helpers { launch, open_season, text_of }
+import ../rules/cases { lucky_entrance, rose_bell }
 import ../rules/moves { Move }
 import ../rules/player { play_season }
 
@@ -63,4 +64,15 @@ test "however a season ends, the only controls left are for looking around" {
     tab.click(shape)
     expect tab.count(css("{controls}:not({for_looking})")) == 0
   }
+}
+
+test "the verdict counts the commissions kept and lost, even one that's lost at ruin" {
+  var script = lucky_entrance()
+  for _ in 0..3 { _ = script.ball() }
+  script.play(:accept(script.game.letters[0].patron.id))
+  for _ in 0..4 { _ = script.ball() }
+  script.play(:accept(script.game.letters[0].patron.id))
+  script.announce((script.game.cash - 40) / 4, rose_bell, price: 999)
+  expect script.ball() < 0
+  expect text_of(open_season(script.moves), "#commissions") == "Commissions: 1 kept, 2 lost."
 }

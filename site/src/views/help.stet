@@ -1,12 +1,15 @@
 import widgets/dialog
 import ../rules/accounts { rent }
+import ../rules/commission { craze_size, exclusive_balls, exclusive_buyers }
 import ../rules/game { gifts_per_ball, season_length }
+import ../rules/letters { Request, term_length }
 import ../rules/rivals { worth_copying }
 import ../rules/words { money }
 
 pub view Help(on.close) {
   <dialog.Dialog aria-label="How to play" class="help" on.close={on.close()}>
-    <h2>"How to sell thin air"</h2>
+    // The focus would otherwise go to the button, and scroll the beginning out of sight.
+    <h2 tabindex="-1" autofocus>"How to sell thin air"</h2>
     <p>
       "You have {season_length} balls in which to fill your purse. Miss the {money(rent)} rent after any of them, and the house closes."
     </p>
@@ -31,6 +34,21 @@ pub view Help(on.close) {
       </Rule>
       <Rule title="Revive">
         "New gowns push a dropped look out of mind. Then people are nostalgic, and fall for it all the harder."
+      </Rule>
+    </dl>
+    <h3>"Commissions"</h3>
+    <p>
+      "Patrons write on the first morning of each term of {term_length} balls. You may accept one letter before that night's ball, by paying its bond. Meet its terms by the term's last ball, and you get the bond back with a fee. Otherwise you lose the bond. Someone arrives in a gown only if it lasts, and a gift doesn't make her a buyer."
+    </p>
+    <dl>
+      <Rule title="Exclusive">
+        "At {exclusive_balls} balls, at least {exclusive_buyers} of your buyers must arrive in the look. It's lost once anyone below the patron's rank does, whoever made her gown. The fee is {Request.exclusive.bonds_in_fee} times the bond."
+      </Rule>
+      <Rule title="Craze">
+        "After a ball at which a buyer of yours arrives in the look, at least {craze_size} people must crave it. The fee is {Request.craze.bonds_in_fee} times the bond."
+      </Rule>
+      <Rule title="Entrance">
+        "The patron must buy the look from you, and be the only one to arrive in it. The fee is {Request.entrance.bonds_in_fee} times the bond."
       </Rule>
     </dl>
     <button class="primary" on.click={on.close()}>"To the atelier"</button>

@@ -60,8 +60,8 @@ fn open_ball(event: PointerEvent) {
   // A ball can't be undone, so a double click mustn't open the next one too.
   if event.click_count > 1 { return }
   if season.game.risks_ruin() {
-    detail =
-      "Today's sales may not cover the {money(rent)} rent. If they don't, the house will close."
+    unless = if season.game.commission is none { "" } else { ", unless a commission pays tonight" }
+    detail = "Today's sales may not cover the {money(rent)} rent. If they don't, the house will close{unless}."
     if not await confirm("Risk ruin?", detail, "Risk it") { return }
   }
 

@@ -1,6 +1,7 @@
 import json
-import test_tabs { open_tab, wait }
+import test_tabs { css, open_tab, wait }
 import ../helpers { first_edition, launch, open_another_tab, open_season, text_of }
+import ../rules/cases { penniless_entrance }
 import ../rules/diary { Diary }
 import ../rules/moves { Move }
 
@@ -52,6 +53,19 @@ test "the player is warned before a ball that could ruin her" {
   expect text_of(tab, "#balls") == "10" and tab.is_visible("Open the ball")
 }
 
+test "the warning doesn't count on a fee, which still comes in time for the rent" {
+  tab = open_season(penniless_entrance().moves)
+  expect text_of(tab, "#purse, .tonight p")
+    == "£0 | She would buy it from you. | Nobody would spoil it."
+  tab.click("Open the ball")
+  expect tab.is_visible(
+    "Today's sales may not cover the £60 rent. If they don't, the house will close, unless a commission pays tonight."
+  )
+  tab.click("Risk it")
+  tab.click("Skip to morning")
+  expect text_of(tab, "#purse") == "£282" and not tab.is_disabled("Open the ball")
+}
+
 test "risking ruin in one season doesn't open a ball in the next" {
   tab = open_season(List.filled(10, Move.open_ball))
   other = open_another_tab()
@@ -91,8 +105,10 @@ test "a yes is acted on just if the season is still the one that she was asked a
 
 test "the help opens and closes" {
   tab = open_season([])
+  tab.resize(360, 640)
   tab.click("How to play")
-  expect tab.is_visible("How to sell thin air")
+  expect tab.is_visible("How to sell thin air") and tab.bounding_box(css("dialog h2")).y > 0.0
+  expect text_of(tab, "dialog dt").ends_with("Exclusive | Craze | Entrance")
   tab.click("To the atelier")
   expect not tab.is_visible("How to sell thin air")
 }
