@@ -40,7 +40,17 @@ fn Model.continues_pricing(self, move: Move) -> Bool {
 
 fn Model.is_at_ball(self, side: Int) -> Bool { @showing is some((host, _)) and host == side }
 
-type Step = announce | reprice | withdraw | give | undo | reload | open_ball | skip | sit_through
+type Step =
+  | accept
+  | announce
+  | reprice
+  | withdraw
+  | give
+  | undo
+  | reload
+  | open_ball
+  | skip
+  | sit_through
 
 // Returns false if the step can't be taken just now.
 fn take_step(step: Step, tab: BrowserTab, side: Int, edit model: Model, edit rng: Rng) -> Bool {
@@ -74,6 +84,7 @@ fn move_for(step: Step, game: Game, edit rng: Rng) -> Move? {
     // She keeps back some rent, and one edition to price.
     :announce if game.cash >= 300 =>
       Move.announce(Plan { design: Design { look, soap: :suds }, size: 20, price: 30 })
+    :accept => Move.accept(try rng.choice(game.letters.map(letter => letter.patron.id)))
     :reprice => Move.reprice(try edition, 31 + rng.below(40))
     :withdraw if window.size > 1 => Move.withdraw(try edition)
     :give => Move.give(try edition, rng.below(200))
@@ -101,7 +112,8 @@ fn make_move(tab: BrowserTab, move: Move, game: Game) {
       tab.press("enter")
     }
     :open_ball => tab.click("Open the ball")
-    :learn(_) | :accept(_) => panic("no step buys a recipe or accepts a letter")
+    :accept(patron) => tab.click("Accept the letter from {game.society.people[patron].name}")
+    :learn(_) => panic("no step buys a recipe")
   }
 }
 
@@ -112,6 +124,9 @@ fn check_screen(tab: BrowserTab, side: Int, model: Model) {
   expect text_of(tab, "#balls, #purse") == "{20 - game.ledger.size} | {money(game.cash)}"
   expect tab.is_disabled("Undo") == model.undoable.is_empty()
   expect tab.is_visible("Skip to morning") == model.is_at_ball(side)
+  expect tab.count(css(".letter")) == if model.is_at_ball(side) { 0 } else { game.letters.size }
+  expect tab.texts(css("#commission dd")).first()
+    == game.commission.map(open => "{open.balls_left()}")
 
   window = game.register.window(:house).map(id => game.register.editions[id])
   expect text_of(tab, ".stock")
@@ -126,6 +141,7 @@ fn check_save(tab: BrowserTab, game: Game) {
   saved = json.decode<Diary>(text).replay().game
   expect saved.cash == game.cash and saved.ledger == game.ledger and saved.history == game.history
   expect saved.register.editions == game.register.editions
+  expect saved.commission == game.commission and saved.settlements == game.settlements
 }
 
 const errands: List<Step> = [:announce, :reprice, :reprice, :withdraw, :give, :undo, :undo, :reload]
@@ -136,6 +152,7 @@ fn plan_session(edit rng: Rng) -> List<(Step, Int)> {
   for ending in [Step.skip, :reprice, :reload, :open_ball, :sit_through] {
     plan.push((:announce, rng.below(2)))
     for step in rng.sample(errands, errands.size) { plan.push((step, rng.below(2))) }
+    plan.push((:accept, rng.below(2)))
     host = rng.below(2)
     plan.push((:open_ball, host))
     plan.push((ending, if ending is :reprice | :open_ball { 1 - host } else { host }))
@@ -144,7 +161,7 @@ fn plan_session(edit rng: Rng) -> List<(Step, Int)> {
   plan
 }
 
-test "two tabs and the save agree through prices, Undo, reloads and balls" {
+test "two tabs and the save agree through letters, prices, Undo, reloads and balls" {
   set_time_limit(300s)
   var rng = random.new(each(1, 2))
   tabs = [open_season(launch()), open_another_tab()]
