@@ -46,7 +46,15 @@ pub fn Accounts.of(outfits: [Outfit?]) -> Accounts {
 pub fn Accounts.net(self) -> Int { @takings - @refunds + @commission - rent }
 
 // The whole change in the purse, from one morning to the next.
-pub fn Accounts.change(self) -> Int { @net() - @spent }
+pub fn Accounts.change(self) -> Int {
+  claim result == change_in(self)
+
+  @net() - @spent
+}
+
+pub spec fn change_in(night: Accounts) -> Int {
+  night.takings - night.refunds + night.commission - night.spent - rent
+}
 
 pub spec fn is_true_account(night: Accounts, outfits: [Outfit?]) -> Bool {
   night.sold == outfits.count(worn => paid_to_house(worn) > 0)

@@ -39,7 +39,11 @@ pub fn progress_of(commission: Commission, game: Game) -> Text {
 
 pub fn likely_sales(letter: Letter, forecast: Showing) -> Text {
   if letter.request != :entrance { return "{forecast.buyers} would buy it from you." }
-  if forecast.is_patron_a_buyer { "She would buy it from you." } else { "She wouldn't buy it from you." }
+  if forecast.is_patron_a_buyer {
+    "She would buy it from you."
+  } else {
+    "She wouldn't buy it from you."
+  }
 }
 
 pub fn likely_spoilers(forecast: Showing, people: [Person]) -> Text {

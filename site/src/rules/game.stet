@@ -1,6 +1,6 @@
 // A season. It follows from a seed and the player's moves, with no other source of chance.
 import random { Rng }
-import ./accounts { Accounts, refund_for, rent }
+import ./accounts { Accounts, change_in, refund_for, rent }
 import ./ball { Ball, lasting_outfits }
 import ./city { PersonId }
 import ./commission { Commission, Settlement, Showing }
@@ -47,7 +47,7 @@ pub type Game {
 }
   claim 0 <= @gifts_left <= gifts_per_ball
   // The ledger accounts for every pound, apart from what has been spent since the last ball.
-  claim @cash == opening_cash + @ledger.sum(night => night.change()) - @spent_today
+  claim @cash == opening_cash + @ledger.sum(change_in) - @spent_today
   // Nobody ever has a gown that was blown for the last ball.
   claim every worn in @society.last_ball.outfits {
     if worn is some(outfit) { is_spent(outfit.gown, @register) }
