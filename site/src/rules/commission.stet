@@ -2,6 +2,7 @@
 import ./ball { Outfit }
 import ./city { Person, PersonId }
 import ./letters { Letter, term_length }
+import ./small_print { is_true_showing }
 import ./society { Society }
 
 pub const exclusive_balls = 3
@@ -17,6 +18,8 @@ pub data Showing {
 }
 
 pub fn Showing.of(letter: Letter, outfits: [Outfit?], society: Society) -> Showing {
+  claim is_true_showing(result, letter, outfits, society)
+
   arrivals = society.people.filter(guest => arrives(outfits[guest.id], letter))
   Showing {
     buyers: arrivals.count(guest => is_bought(outfits[guest.id])),
@@ -78,4 +81,17 @@ pub data Settlement { commission: Commission, ending: Ending }
 
 pub fn Settlement.payment(self) -> Int {
   if @ending == :kept { @commission.letter.bond() + @commission.letter.fee() } else { 0 }
+}
+
+// Judges the open commission, if there is one, by the last ball. One that ends is taken away.
+pub fn judge(
+  edit commission: Commission?,
+  society: Society,
+  is_short_of_rent: Bool,
+) -> Settlement? {
+  edit open = commission else return none
+  open.showings.push(Showing.of(open.letter, society.last_ball.outfits, society))
+  settled = Settlement { commission: open, ending: try open.ending(is_short_of_rent) }
+  commission = none
+  settled
 }

@@ -3,14 +3,17 @@ import random { Rng }
 import ./accounts { Accounts, change_in, refund_for, rent }
 import ./ball { Ball, lasting_outfits }
 import ./city { PersonId }
-import ./commission { Commission, Settlement, Showing }
+import ./commission { Commission, Settlement, Showing, judge }
 import ./letters { Letter, letters_for }
 import ./looks { Look, all_looks }
 import ./market
 import ./moves { Move, Plan, Refusal }
 import ./register { Register, keeps_promises }
 import ./rivals
-import ./rulebook { allows, has_held_ball, has_made, has_paid_for, is_spent, price_of }
+import ./rulebook {
+  allows, has_held_ball, has_kept_commissions, has_made, has_paid_for, is_spent, price_of,
+}
+import ./small_print { due_for, has_judged, is_undecided, judged_until }
 import ./soap { Recipe }
 import ./society { Society }
 import ./taste { indifference }
@@ -48,6 +51,24 @@ pub type Game {
   claim 0 <= @gifts_left <= gifts_per_ball
   // The ledger accounts for every pound, apart from what has been spent since the last ball.
   claim @cash == opening_cash + @ledger.sum(change_in) - @spent_today
+  // Letters are only there on the first morning of their term.
+  claim every letter in @letters {
+    @ledger.size % 4 == 0 and letter.last_ball == @ledger.size + 4
+  }
+  // An open commission has been judged at each ball of its term so far, and can't yet be settled.
+  claim if @commission is some(open) {
+    open.letter.last_ball % 4 == 0
+      and judged_until(open) == @ledger.size
+      and is_undecided(open)
+      and not @is_over()
+  }
+  // A settled one was kept just if its terms were met.
+  claim every settled in @settlements {
+    (settled.ending == :kept) == (due_for(settled.commission) > 0)
+  }
+  // All that commissions have ever paid is one bond and fee for each whose terms were met.
+  claim @ledger.sum(night => night.commission)
+    == @settlements.sum(settled => due_for(settled.commission))
   // Nobody ever has a gown that was blown for the last ball.
   claim every worn in @society.last_ball.outfits {
     if worn is some(outfit) { is_spent(outfit.gown, @register) }
@@ -151,6 +172,13 @@ pub fn Game.play(edit self, move: Move) {
 
   claim if allows(old self, move) { has_paid_for(move, old self, self) }
 
+  claim if allows(old self, move) { has_kept_commissions(move, old self, self) }
+
+  // A house is never ruined on the night that it's paid for a commission.
+  claim if @ledger.size > old @ledger.size and @ledger[@ledger.size - 1].commission != 0 {
+    @cash >= 0
+  }
+
   // The house never spends money that it doesn't have.
   claim if move is not :open_ball and old @cash >= 0 { @cash >= 0 }
 
@@ -183,6 +211,8 @@ pub fn Game.play(edit self, move: Move) {
 }
 
 fn Game.spend(edit self, pounds: Int) {
+  proved require pounds <= @cash
+
   @cash -= pounds
   @spent_today += pounds
 }
@@ -198,23 +228,20 @@ fn Game.hold_ball(edit self) {
 }
 
 fn Game.settle_accounts(edit self) {
+  claim has_judged(old self, self)
+
   trade = Accounts.of(@society.last_ball.outfits)
-  commission = @judge_commission(@cash + trade.net() < 0)
-  accounts = Accounts { ..trade, spent: @spent_today, commission }
+  var accounts = Accounts { ..trade, spent: @spent_today }
+  if judge(edit @commission, @society, @cash + trade.net() < 0) is some(settled) {
+    accounts.commission = settled.payment()
+    @settlements.push(settled)
+  }
+
   @cash += accounts.net()
   @spent_today = 0
   @ledger.push(accounts)
   @gifts_left = gifts_per_ball
-}
-
-// Returns what it pays.
-fn Game.judge_commission(edit self, is_short_of_rent: Bool) -> Int {
-  edit open = @commission else return 0
-  open.showings.push(Showing.of(open.letter, @society.last_ball.outfits, @society))
-  settlement = Settlement { commission: open, ending: open.ending(is_short_of_rent) else return 0 }
-  @commission = none
-  @settlements.push(settlement)
-  settlement.payment()
+  @letters.clear()
 }
 
 fn Game.receive_letters(edit self) {

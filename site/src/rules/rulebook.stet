@@ -3,13 +3,15 @@
 import random { Rng }
 import ./accounts { is_true_account, rent }
 import ./ball { is_her_own, saw_truly }
-import ./city { Person, PersonId }
+import ./city { PersonId }
+import ./commission { Commission }
 import ./game { Game, gifts_per_ball, season_length, window_size }
 import ./letters { Letter }
 import ./market { has_only_sold, was_served }
 import ./moves { Move, Plan, wand_fee }
 import ./register { Edition, Gown, Register, keeps_promises }
 import ./rivals { leaves_house_alone }
+import ./small_print { bond_of, has_judged }
 import ./soap { Recipe }
 import ./taste { indifference }
 
@@ -138,7 +140,20 @@ spec fn has_only_new_gifts(before: Register, after: Register) -> Bool {
   }
 }
 
-// The purse moves by just what was spent, or at a ball by the takings, less refunds and rent.
+// Only accepting a letter opens a commission, and only a ball ends one.
+pub spec fn has_kept_commissions(move: Move, before: Game, after: Game) -> Bool {
+  if move is :open_ball { return has_judged(before, after) }
+  is_as_agreed = match move {
+    :accept(patron) => letter_from(patron, before) is some(letter)
+      and after.commission == Commission { letter }
+    else => after.commission == before.commission
+  }
+
+  is_as_agreed and after.settlements == before.settlements
+}
+
+// The purse moves by just what was spent, or at a ball by the takings and any commission, less
+// refunds and rent.
 pub spec fn has_paid_for(move: Move, before: Game, after: Game) -> Bool {
   if move is :open_ball {
     night = after.ledger.last() else return false
@@ -172,10 +187,6 @@ pub spec fn price_of(recipe: Recipe) -> Int {
 spec fn cost_of(plan: Plan) -> Int {
   look = plan.design.look
   wand_fee + plan.size * (look.shape.cost + look.sheen.cost + plan.design.soap.cost)
-}
-
-pub spec fn bond_of(patron: Person) -> Int {
-  100 + (patron.pet_shape.recipe_price + patron.pet_sheen.recipe_price) / 4
 }
 
 // Its number has been used up, and nobody holds it.
