@@ -55,6 +55,8 @@ pub fn admirers_of(people: [Person], idol: PersonId) -> List<PersonId> {
 }
 
 pub fn populate(edit rng: Rng) -> List<Person> {
+  claim every id, person in result { person.id == id }
+
   var unused_names = copy names.all_names
   rng.shuffle(edit unused_names)
 

@@ -13,7 +13,7 @@ import ./rivals
 import ./rulebook {
   allows, has_held_ball, has_kept_commissions, has_made, has_paid_for, is_spent, price_of,
 }
-import ./small_print { due_for, has_judged, is_undecided, judged_until }
+import ./small_print { due_for, has_judged, has_received_letters, is_undecided, judged_until }
 import ./soap { Recipe }
 import ./society { Society }
 import ./taste { indifference }
@@ -77,6 +77,9 @@ pub type Game {
 pub fn Game.new(seed: Int) -> Game {
   // Any recipe that has a price has to be bought.
   claim every recipe: Recipe { result.knows(recipe) == (price_of(recipe) == 0) }
+  claim has_received_letters([], result)
+    and result.commission is none
+    and result.settlements.is_empty()
 
   var rng = random.new(seed)
   var game = Game { society: Society(edit rng), register: Register(), rng }
@@ -174,6 +177,13 @@ pub fn Game.play(edit self, move: Move) {
 
   claim if allows(old self, move) { has_kept_commissions(move, old self, self) }
 
+  // A morning's letters are settled before its first move.
+  claim if move is :open_ball and allows(old self, move) {
+    has_received_letters(old @writers, self)
+  } else {
+    @letters == old @letters and @writers == old @writers
+  }
+
   // A house is never ruined on the night that it's paid for a commission.
   claim if @ledger.size > old @ledger.size and @ledger[@ledger.size - 1].commission != 0 {
     @cash >= 0
@@ -245,6 +255,8 @@ fn Game.settle_accounts(edit self) {
 }
 
 fn Game.receive_letters(edit self) {
+  claim has_received_letters(old @writers, self)
+
   @letters = letters_for(self)
   @writers.extend(@letters.map(letter => letter.patron.id))
 }

@@ -2,6 +2,7 @@
 import ./city { Person }
 import ./game { Game }
 import ./looks { Look }
+import ./small_print { are_due, are_from_fit_writers, had_her_turn }
 
 pub const term_length = 4
 
@@ -31,9 +32,17 @@ fn bond_for(look: Look) -> Int {
 
 // The letters that come this morning, which has to be before any move is made.
 pub fn letters_for(game: Game) -> List<Letter> {
+  claim are_due(result, game.writers, game)
+
   var letters = List<Letter>()
   if game.is_over() or game.ledger.size % term_length != 0 { return letters }
-  for patron in game.society.people {
+  for id, patron in game.society.people {
+    invariant are_from_fit_writers(letters, game.writers, game)
+    invariant every letter in letters { letter.patron.id < id }
+    invariant every passed in game.society.people[..id] {
+      had_her_turn(passed, letters, game.writers, game)
+    }
+
     request = Request.all.get(letters.size) else break
     if letters.any(earlier => earlier.look() == patron.pet_look()) { continue }
     if not would_write(patron, game) { continue }

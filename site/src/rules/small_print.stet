@@ -1,7 +1,7 @@
 // What the claims about commissions mean. Like rulebook.stet, it never runs, and says again what
 // the code does on purpose.
 import ./ball { Outfit }
-import ./city { Person }
+import ./city { Person, PersonId }
 import ./commission { Commission, Showing }
 import ./game { Game }
 import ./letters { Letter, Request }
@@ -19,6 +19,52 @@ spec fn look_of(patron: Person) -> Look {
 
 spec fn count_craving(look: Look, society: Society) -> Int {
   society.people.count(person => society.liking(person.id, look) >= craving)
+}
+
+// `past` is everyone who wrote before this morning.
+spec fn may_write(person: Person, past: [PersonId], game: Game) -> Bool {
+  (shape, sheen) = (person.pet_shape, person.pet_sheen)
+  outlay = bond_of(person)
+    + (if game.knows(:shape(shape)) { 0 } else { shape.recipe_price })
+    + (if game.knows(:sheen(sheen)) { 0 } else { sheen.recipe_price })
+  person.rank != :clerks
+    and not past.has(person.id)
+    and shape.finery + sheen.finery >= person.rank.standard
+    and count_craving(look_of(person), game.society) == 0
+    and 2 * outlay <= game.cash
+}
+
+// Each is from someone who may write, in order of precedence, and about a look of its own.
+pub spec fn are_from_fit_writers(letters: [Letter], past: [PersonId], game: Game) -> Bool {
+  letters.size <= 3 and every at, letter in letters {
+    letter.patron == game.society.people[letter.patron.id]
+      and may_write(letter.patron, past, game)
+      and letter.request == [Request.exclusive, :craze, :entrance][at]
+      and letter.last_ball == game.ledger.size + 4
+      and every earlier in letters[..at] {
+        earlier.patron.id < letter.patron.id and look_of(earlier.patron) != look_of(letter.patron)
+      }
+  }
+}
+
+// If she may write, then she has, unless those before her took her look or all three letters.
+pub spec fn had_her_turn(person: Person, letters: [Letter], past: [PersonId], game: Game) -> Bool {
+  not may_write(person, past, game)
+    or (letters.size == 3 and letters[2].patron.id < person.id)
+    or any letter in letters {
+      letter.patron.id <= person.id and look_of(letter.patron) == look_of(person)
+    }
+}
+
+pub spec fn are_due(letters: [Letter], past: [PersonId], game: Game) -> Bool {
+  if game.cash < 0 or game.ledger.size is not 0 | 4 | 8 | 12 | 16 { return letters.is_empty() }
+  are_from_fit_writers(letters, past, game)
+    and every person in game.society.people { had_her_turn(person, letters, past, game) }
+}
+
+pub spec fn has_received_letters(past: [PersonId], game: Game) -> Bool {
+  are_due(game.letters, past, game)
+    and game.writers == past + game.letters.map(letter => letter.patron.id)
 }
 
 spec fn arrived_in(look: Look, guest: Person, outfits: [Outfit?]) -> Bool {

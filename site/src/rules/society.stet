@@ -12,6 +12,7 @@ pub type Society {
   pub readonly last_ball: Ball,
 }
   claim @tastes.size == population
+  claim every id, person in @people { person.id == id }
 
 pub fn Society.new(edit rng: Rng) -> Society {
   claim every taste in result.tastes { taste == Taste() }
