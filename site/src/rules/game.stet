@@ -4,6 +4,7 @@ import ./accounts { Accounts, change_in, refund_for, rent }
 import ./ball { Ball, lasting_outfits }
 import ./city { PersonId }
 import ./commission { Commission, Settlement, Showing, judge }
+import ./diary { played }
 import ./letters { Letter, letters_for }
 import ./looks { Look, all_looks }
 import ./market
@@ -218,6 +219,20 @@ pub fn Game.play(edit self, move: Move) {
       @receive_letters()
     }
   }
+}
+
+// However two games differ in their purses, letters and commissions, a ball goes the same way.
+pub proof fn commissions_change_only_money(one: Game, other: Game) {
+  require has_same_city(one, other)
+  claim if played(one, :open_ball) is some(this) and played(other, :open_ball) is some(that) {
+    has_same_city(this, that)
+  }
+}
+
+spec fn has_same_city(one: Game, other: Game) -> Bool {
+  identical(one.society, other.society)
+    and identical(one.register, other.register)
+    and identical(one.rng, other.rng)
 }
 
 fn Game.spend(edit self, pounds: Int) {
