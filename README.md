@@ -20,6 +20,7 @@ It's written in Stet, whose pages are experimental. It has been tried only in Ch
    saw it on an inferior will drop it.
 5. Follow the craze down the ranks with your price, start the next one in time, and revive a look
    once people have forgotten why they dropped it.
+6. **Accept a commission** when patrons write, if you think that you can meet its terms.
 
 The season is saved in the browser as you play, but a crash of the browser can lose about the last
 minute of play, balls included. Anything since the last ball can be undone. If another tab plays on
@@ -59,13 +60,10 @@ The writers are the first in precedence, above the Clerks, who meet all of these
 - Its bond, plus the price of whichever of its shape and sheen the house lacks, is at most half the
   purse.
 
-Each row of the ledger has that day's spending on recipes, editions and a bond, and what a commission
-paid. Its last figure is the whole change in the purse. These must always hold:
-
-- A commission pays once at most, and exactly when its terms were met at the balls of its term.
-- After every ball, £600 plus the ledger's changes is the purse.
-- Commissions change only money: no taste, purchase or burst. A season that was saved before there
-  were commissions plays out as it did.
+An open commission stays above the ballroom, with its progress, and with who would buy or spoil it
+if the shops opened now and every gown lasted. The paper says how it ended. Each row of the ledger
+has that day's spending on recipes, editions and a bond, and what a commission paid. Its last figure
+is the whole change in the purse.
 
 ## The rules, and what's proved
 
@@ -85,8 +83,7 @@ page draws.
   make her like it more.
 - She starts with no opinion of a look, forms none without seeing it, and can't crave it till then.
 
-How the city is made and numbered, who dances with whom, and how much each sighting moves her are
-only tested.
+How the city is made, who dances with whom, and how much each sighting moves her are only tested.
 
 **Forgotten looks become valuable again.** It's proved that a dropped look is forgotten within
 twenty balls in a row at which she sees gowns, but only of other looks. She then likes it more than
@@ -121,9 +118,26 @@ the editions, the gifts and the recipes, and that a refused one changes nothing.
 has a price starts locked. The rivals never touch the player's editions. The reason that's given
 for a refusal is only tested, and so is which move a click or a key makes.
 
-**The purse is exact.** It's proved to fall by just the price of a recipe or an edition, and to move
-at a ball by what the house's buyers paid, less half for each burst gown, less the rent. The ledger
-has those same figures. No purchase overdraws the purse, and no ball costs more than the rent.
+**The purse is exact.** It's proved to fall by just the price of a recipe, an edition or a bond, and
+to move at a ball by what the house's buyers and any commission paid, less half for each burst gown,
+less the rent. The ledger has those same figures, and after every ball, £600 plus its changes is the
+purse. No purchase overdraws the purse, and no ball costs more than the rent.
+
+**A commission pays once at most, and exactly when its terms were met.** It's proved that:
+
+- Each morning has just the letters that the rules above call for, and only a ball changes them.
+- Only accepting a letter opens a commission, one at a time, and only a ball ends it.
+- It's judged at each ball of its term, by who really arrived, and at no other. It ends at the first
+  that meets its terms, spoils an exclusive, is the term's last or ruins the house.
+- It's counted as kept, and pays its bond and fee that night, just if its terms were met. Nothing
+  else is ever paid for one, and no house is ruined on the night that it's paid.
+
+The reason that the paper gives, and the names of those who spoil a commission, are only tested.
+
+**Commissions change only money.** It's proved that accepting a letter touches no taste, gown,
+edition or dice, and that a ball has the same purchases, bursts and changes of taste whatever the
+purse and the commissions are. That a season saved before there were commissions plays out as it did
+is only tested.
 
 **The game agrees with its diary.** It's proved that a tab's game is always the one that its moves
 replay to, through merged prices and Undo. While a ball is being shown, the diary already has it,
@@ -133,9 +147,9 @@ the browser, reading it back and following another tab are only tested.
 
 Everything else is only tested: the rest of the opening position, the forecasts, the advice, the
 chart's counts, the rivals' choices, and what the page shows. Tests play whole seasons and check each
-purchase and figure against a plain model. Page tests play random sessions in two tabs, and read
-back the figures and some of both charts' pixels. The look of the gowns and of the ball's animation
-was checked only by eye.
+purchase, figure and commission against a plain model. Page tests play random sessions in two tabs,
+and read back the figures and some of both charts' pixels. The look of the gowns, the letters and
+the ball's animation was checked only by eye.
 
 ## Where the brief was silent
 
@@ -163,8 +177,8 @@ was checked only by eye.
 
 All of it is in site/src.
 
-- rules/ is the game, with no vars or views. Start at game.stet. rulebook.stet spells out its
-  claims, and playthrough.stet ties a game to its diary.
+- rules/ is the game, with no vars or views. Start at game.stet. rulebook.stet and small_print.stet
+  spell out its claims, and playthrough.stet ties a game to its diary.
 - draw/ paints the canvases, and views/ has the rest of the page.
 - season.stet keeps the game, and desk.stet what the player is looking at.
 
@@ -175,3 +189,4 @@ warn of that.
 The page uses Stet's look, icons, dialog, toasts, tabs, tooltips, combobox, extra/data_table and
 extra/zoomable. It leaves out extra/panes, since the columns have nothing to gain from resizing and
 have to stack on a phone, and widgets/shortcuts, since its only keys belong to the ballroom's canvas.
+Letters aren't in a dialog, since choosing one takes a look at the ballroom and the atelier.
