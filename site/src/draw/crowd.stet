@@ -36,9 +36,15 @@ pub fn paint_crowd(pen: Pen, figures: [Figure], seconds: F64) {
   }
 }
 
-// A sealed letter floats over her head.
+// A sealed letter floats over her head. It may be level with the row behind, so she's framed too.
 pub fn mark_patron(pen: Pen, spot: Spot) {
   pen.save()
+  pen.stroke_style = "#fbf5e6"
+  pen.line_width = 2
+  pen.begin_path()
+  pen.round_rect(spot.x - 0.4 * spot.stature, spot.y - spot.stature - 6.0, 0.8 * spot.stature, spot.stature + 10.0, 9)
+  pen.stroke()
+
   pen.translate(spot.x, spot.y - spot.stature - 11.0)
   pen.fill_style = "#fbf5e6"
   pen.shadow_color = "#ffd666"

@@ -21,7 +21,7 @@ pub view Engagement(commission: Commission) {
           <div><dt>"Bond"</dt><dd>{money(@letter.bond())}</dd></div>
           <div><dt>"Fee"</dt><dd>{money(@letter.fee())}</dd></div>
         </dl>
-        <Errands letter={@letter}/>
+        <div class="errands"><Errands letter={@letter}/></div>
       </header>
       <p id="progress">{progress_of(commission, season.game)}</p>
     </div>

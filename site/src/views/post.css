@@ -29,7 +29,7 @@ summary small { font-weight: 400; color: var(--muted-foreground) }
 .wish { padding-right: 2.6rem; font: italic 1.05rem / 1.2 var(--font-heading) }
 .lack, .reply { color: #8c1d2c }
 .signature { margin-top: auto; font: italic 1.05rem / 1 var(--font-heading); text-align: right }
-.facts { justify-content: start; gap: 1rem; padding-top: 0.2rem; border-top: 1px solid #b9975b88 }
+.facts { flex-wrap: wrap; justify-content: start; gap: 0 1rem; padding-top: 0.2rem; border-top: 1px solid #b9975b88 }
 .facts div { display: flex; align-items: baseline; gap: 0.3rem }
 
 footer { display: flex; flex-wrap: wrap; align-items: center; gap: 0.2rem 0.35rem; font-family: var(--font-sans) }
