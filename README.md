@@ -20,7 +20,10 @@ It's written in Stet, whose pages are experimental. It has been tried only in Ch
    saw it on an inferior will drop it.
 5. Follow the craze down the ranks with your price, start the next one in time, and revive a look
    once people have forgotten why they dropped it.
-6. **Accept a commission** when patrons write, if you think that you can meet its terms.
+6. **Send another** when a gift bursts, on the morning after.
+7. **Accept a commission** when patrons write, if you think that you can meet its terms.
+
+Point at a wave on the craze chart, or tap it, to see which look it is.
 
 The season is saved in the browser as you play, but a crash of the browser can lose about the last
 minute of play, balls included. Anything since the last ball can be undone. If another tab plays on
@@ -32,6 +35,26 @@ that it had to go back. The save itself is left alone until you make a move or u
 A mistyped price stays what it was before you began typing. Every slider shows the number that's in
 force, and an arrow key changes it by one, within what can be typed. A slider ends at £200 or 100
 gowns, and stretches only while its number needs more room.
+
+## When a gift bursts
+
+On the morning after a ball, your window lists everyone whose gift from you burst, in order of
+precedence. "Send her another", there or on her card, gives her the next numbered gown of the same
+edition for tonight, even if you've withdrawn it. The courier costs £10, which counts in the day's
+spending. It uses none of your three gifts, and you can send it when they're gone.
+
+Otherwise it's a gift like any other. She must be willing to take it and have no gown yet, it stops
+her shopping, it doesn't make her a buyer, and if it bursts you can send another the next morning.
+She leaves the list once it's sent, and the offer lapses when the ball opens. A gown that was bought
+isn't replaced, and nor is a rival's gift.
+
+Two older rules come first, so she stays on the list, with the reason, but can't be sent one:
+
+- **If the edition has no gowns left,** since an edition never exceeds the number announced.
+- **If you have another edition of that look** on sale, or someone has a gown from it for tonight,
+  since all of your gowns of one look at a ball come from one edition.
+
+Once the season is over, your window offers no replacements, counts no gifts and asks for no edition.
 
 ## Commissions
 
@@ -165,8 +188,9 @@ the ball's animation was checked only by eye.
   shopping that day, whoever gave it.
 - The forewoman doesn't suggest selling or reviving a look that's barred today, or gifts once there
   are none left.
-- No gown outlasts its ball. One that bursts beforehand is half refunded, rounded down, and isn't
-  replaced.
+- No gown outlasts its ball. One that was bought and bursts beforehand is half refunded, rounded
+  down, and isn't replaced.
+- Someone whose gift burst stays on the list if she's given an ordinary gift instead, by any house.
 - A craze needs its buyer and its hundred on the same night. A buyer at an earlier ball doesn't count.
 - Company at a ball spoils an entrance for that night only. An exclusive that has too few balls left
   stays open until its term ends, and the page says that it's out of reach.
