@@ -46,6 +46,21 @@ test "a closed house's window shows its stock, and foretells no sales" {
   expect text_of(tab, ".offer") == "Rose Bell 20 of 20 left"
 }
 
+test "once the season is over, the window counts no gifts and asks for no edition" {
+  set_time_limit(120s)
+  var player = play_season(1, each(0, 19))
+  for id in player.game.register.window(:house) { player.attempt(:withdraw(id)) }
+  while not player.game.is_over() { player.attempt(:open_ball) }
+
+  eve = open_season(player.moves[..player.moves.size - 1])
+  expect text_of(eve, "#allowance, .bare")
+    == "0 of 3 looks · 3 gifts left | Nothing is on sale. Announce an edition from the atelier."
+
+  tab = open_season(player.moves)
+  tab.click("Look around")
+  expect text_of(tab, "#allowance, .bare") == "0 of 3 looks | Nothing is on sale."
+}
+
 test "however a season ends, the only controls left are for looking around" {
   set_time_limit(120s)
   var player = play_season(1, each(0, 19))

@@ -10,6 +10,8 @@ import ./look_button { LookButton }
 import ./person_picker { PersonPicker }
 import ../rules/words { money }
 
+live is_trading = not season.game.is_over()
+
 pub view Windows() {
   live ours = season.game.register.window(:house)
 
@@ -17,11 +19,15 @@ pub view Windows() {
     <header>
       <h2>"Your window"</h2>
       <small id="allowance">
-        "{@ours.size} of {window_size} looks · {season.game.gifts_left.with_noun("gift", "gifts")} left"
+        "{@ours.size} of {window_size} looks"
+        if @is_trading { " · {season.game.gifts_left.with_noun("gift", "gifts")} left" }
       </small>
     </header>
     if @ours.is_empty() {
-      <p class="bare">"Nothing is on sale. Announce an edition from the atelier."</p>
+      <p class="bare">
+        "Nothing is on sale."
+        if @is_trading { " Announce an edition from the atelier." }
+      </p>
     }
     for id in @ours {
       edition = season.game.register.editions.get(id) else continue
@@ -32,8 +38,6 @@ pub view Windows() {
 }
 
 view Offer(id: Int, edition: Edition) {
-  live is_trading = not season.game.is_over()
-
   <article class="offer">
     <header>
       <LookButton look={edition.design.look}/>
