@@ -113,7 +113,7 @@ fn make_move(tab: BrowserTab, move: Move, game: Game) {
     }
     :open_ball => tab.click("Open the ball")
     :accept(patron) => tab.click("Accept the letter from {game.society.people[patron].name}")
-    :learn(_) => panic("no step buys a recipe")
+    :learn(_) | :send_another(_) => panic("no step makes that move")
   }
 }
 

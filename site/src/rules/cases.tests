@@ -1,4 +1,4 @@
-// Seasons in the city of seed 1 that the tests of commissions share. Each is a list of moves.
+// Seasons in the city of seed 1 that several tests share. Each is a list of moves.
 import ./city { PersonId }
 import ./game { Game }
 import ./letters { Request }
@@ -82,5 +82,17 @@ pub fn penniless_entrance() -> Script {
   script.announce(2, azure_bell, price: 42, gifts: ["Mrs Mirabel Glisten"])
   expect script.ball() == 392
   script.announce(88, rose_tulip, price: 999, gifts: ["Mrs Jemima Glisten"])
+  script
+}
+
+// The morning after three Rose Bells were given, of which only Lady Honoria Wisp's burst.
+pub fn burst_gift(size: Int = 20) -> Script {
+  var script = Script { game: Game(1) }
+  script.announce(size, rose_bell, gifts: [
+    "Lady Delphine Gossamer",
+    "Lady Sidonie Puffett",
+    "Lady Honoria Wisp",
+  ])
+  _ = script.ball()
   script
 }

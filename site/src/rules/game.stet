@@ -8,7 +8,7 @@ import ./diary { played }
 import ./letters { Letter, letters_for }
 import ./looks { Look, all_looks }
 import ./market
-import ./moves { Move, Plan, Refusal }
+import ./moves { Move, Plan, Refusal, courier_fee }
 import ./register { Register, keeps_promises }
 import ./rivals
 import ./rulebook {
@@ -34,6 +34,9 @@ pub type Game {
   pub readonly spent_today: Int = 0,
   pub readonly gifts_left: Int = gifts_per_ball,
   pub readonly ledger: List<Accounts> = [],
+
+  // Those whose burst gifts have been replaced this morning.
+  pub readonly replaced: List<PersonId> = [],
 
   // For each ball, how many people craved each look after it.
   pub readonly history: List<List<Int>> = [],
@@ -103,6 +106,19 @@ pub fn Game.recipes_lacked(self, look: Look) -> List<Recipe> {
   [Recipe.shape(look.shape), :sheen(look.sheen)].filter(recipe => not @knows(recipe))
 }
 
+// The edition of her gift from the house that burst at the last ball, while it's still to replace.
+pub fn Game.burst_gift_of(self, person: PersonId) -> Int? {
+  if @is_over() or @replaced.has(person) { return none }
+  outfit = try @society.last_ball.outfits[person]
+  if outfit.has_lasted() or outfit.gown.paid > 0 { return none }
+  if @register.editions[outfit.gown.edition].maker == :house { outfit.gown.edition } else { none }
+}
+
+// Everyone who has such a gift, in order of precedence.
+pub fn Game.let_down(self) -> List<PersonId> {
+  @society.people.map(person => person.id).filter(id => @burst_gift_of(id) is not none)
+}
+
 // Why a move can't be made now, or none if it can.
 pub fn Game.refusal(self, move: Move) -> Refusal? {
   claim (result is none) == allows(self, move)
@@ -114,6 +130,7 @@ pub fn Game.refusal(self, move: Move) -> Refusal? {
     :announce(plan) => @refusal_to_announce(plan)
     :reprice(id, _) | :withdraw(id) | :give(id, _) if not @is_selling(id) => :not_on_sale
     :give(id, person) => @refusal_of_gift(id, person)
+    :send_another(person) => @refusal_of_another(person)
     :accept(patron) => @refusal_to_accept(patron)
     else => none
   }
@@ -136,9 +153,23 @@ fn Game.refusal_to_announce(self, plan: Plan) -> Refusal? {
 }
 
 fn Game.refusal_of_gift(self, id: Int, person: PersonId) -> Refusal? {
+  if @her_objection(id, person) is some(objection) { return objection }
+  if @gifts_left == 0 { :no_gifts_left } else { none }
+}
+
+fn Game.refusal_of_another(self, person: PersonId) -> Refusal? {
+  id = @burst_gift_of(person) else return :no_burst_gift
+  if @her_objection(id, person) is some(objection) { return objection }
+  if @register.editions[id].left() == 0 { return :none_left }
+  if @register.has_other_edition(id) { return :other_edition }
+  if courier_fee > @cash { :too_dear } else { none }
+}
+
+// Why she wouldn't take a gown from this edition, or none if she would.
+fn Game.her_objection(self, id: Int, person: PersonId) -> Refusal? {
   if @register.gowns.has(person) { return :already_dressed }
   if @society.liking(person, @register.editions[id].design.look) < indifference { return :unwanted }
-  if @gifts_left == 0 { :no_gifts_left } else { none }
+  none
 }
 
 fn Game.letter_from(self, patron: PersonId) -> Letter? {
@@ -209,6 +240,11 @@ pub fn Game.play(edit self, move: Move) {
     :reprice(id, price) => @register.reprice(id, price)
     :withdraw(id) => @register.withdraw(id)
     :give(id, person) => if @register.issue(id, person, 0) { @gifts_left -= 1 }
+    :send_another(person) => if @burst_gift_of(person) is some(id) {
+      @spend(courier_fee)
+      @register.reissue(id, person)
+      @replaced.push(person)
+    }
     :accept(patron) => if @letter_from(patron) is some(letter) {
       @spend(letter.bond())
       @commission = Commission { letter }
@@ -266,6 +302,7 @@ fn Game.settle_accounts(edit self) {
   @spent_today = 0
   @ledger.push(accounts)
   @gifts_left = gifts_per_ball
+  @replaced.clear()
   @letters.clear()
 }
 

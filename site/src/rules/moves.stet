@@ -7,6 +7,9 @@ import ./soap { Design, Recipe }
 // Each edition is blown through a wand of its own.
 pub const wand_fee = 40
 
+// What it costs to replace a gift that burst.
+pub const courier_fee = 10
+
 pub data Plan { design: Design, size: EditionSize, price: Price }
 
 // The soap for a whole edition is paid for when it's announced.
@@ -18,6 +21,7 @@ pub type Move =
   | reprice(edition: Int, price: Price)
   | withdraw(edition: Int)
   | give(edition: Int, person: PersonId)
+  | send_another(person: PersonId)
   | accept(patron: PersonId)
   | open_ball
 
@@ -36,6 +40,9 @@ pub table Refusal | reason: Str {
   no_gifts_left   | "You've given all your gifts for this ball."
   already_dressed | "She already has a gown for this ball."
   unwanted        | "She wouldn't be seen in it."
+  no_burst_gift   | "She has no burst gift to replace this morning."
+  none_left       | "That edition has no gowns left."
+  other_edition   | "You have another edition of that look on sale, or given for tonight."
   no_letter       | "You have no letter from her this morning."
   already_engaged | "You can accept only one letter a term."
 }

@@ -1,5 +1,5 @@
 // The city's register of editions, and of who owns each numbered gown. Every gown of every house
-// is made by `Register.issue`, and no other file can write to a register.
+// is made by `Register.make_gown`, and no other file can write to a register.
 import ./city { PersonId }
 import ./looks { Look }
 import ./soap { Design }
@@ -108,6 +108,17 @@ pub fn Register.has_gown_of(self, maker: Maker, look: Look) -> Bool {
   })
 }
 
+// Whether this edition's house has another of the same look, on sale or given for the coming ball.
+pub fn Register.has_other_edition(self, id: Int) -> Bool {
+  (maker, look) = (@editions[id].maker, @editions[id].design.look)
+  for other_id, other in @editions {
+    if other_id == id or other.maker != maker or other.design.look != look { continue }
+    if other.is_on_sale() or @gowns.any((_, gown) => gown.edition == other_id) { return true }
+  }
+
+  false
+}
+
 // Returns the new edition's id.
 pub fn Register.announce(
   edit self,
@@ -149,9 +160,22 @@ pub fn Register.issue(edit self, id: Int, owner: PersonId, paid: Payment) -> Boo
   claim keeps_promises(old @editions, @editions)
 
   if not @editions[id].is_on_sale() or @gowns.has(owner) { return false }
+  @make_gown(id, owner, paid)
+  true
+}
+
+// Gives away an edition's next gown, even if it has been withdrawn.
+pub fn Register.reissue(edit self, id: Int, owner: PersonId) {
+  proved require 0 <= id < @editions.size and @editions[id].left() > 0
+  proved require not @gowns.has(owner) and not @has_other_edition(id)
+  claim keeps_promises(old @editions, @editions)
+
+  @make_gown(id, owner, 0)
+}
+
+fn Register.make_gown(edit self, id: Int, owner: PersonId, paid: Payment) {
   @editions[id].owners.push(owner)
   @gowns[owner] = Gown { edition: id, number: @editions[id].owners.size, paid }
-  true
 }
 
 // No bubble outlasts the night.

@@ -11,7 +11,7 @@ test "gifts and sales are numbered together, and stop at the announced size" {
   expect register.window(:house).is_empty()
 }
 
-test "a burst gown isn't replaced" {
+test "a burst gown doesn't go back into stock" {
   var register = Register()
   id = register.announce(:house, design, 2, 30)
   expect register.issue(id, 7, 30)

@@ -24,6 +24,7 @@ pub spec fn allows(game: Game, move: Move) -> Bool {
     :announce(plan) => may_announce(game, plan)
     :reprice(id, _) | :withdraw(id) => editions.get(id) is some(edition) and is_in_window(edition)
     :give(id, person) => editions.get(id) is some(edition) and may_give(game, edition, person)
+    :send_another(person) => may_send_another(game, person)
     :accept(patron) => game.commission is none
       and letter_from(patron, game) is some(letter)
       and bond_of(letter.patron) <= game.cash
@@ -57,6 +58,29 @@ spec fn may_give(game: Game, edition: Edition, person: PersonId) -> Bool {
     and game.society.liking(person, edition.design.look) >= indifference
 }
 
+// The edition of her gown at the last ball, if it was the house's gift and it burst.
+spec fn gift_that_burst(person: PersonId, game: Game) -> Int? {
+  outfit = try game.society.last_ball.outfits[person]
+  edition = try game.register.editions.get(outfit.gown.edition)
+  is_burst_gift = edition.maker == :house and outfit.gown.paid == 0 and outfit.lifetime < 8
+  if is_burst_gift { outfit.gown.edition } else { none }
+}
+
+spec fn may_send_another(game: Game, person: PersonId) -> Bool {
+  id = gift_that_burst(person, game) else return false
+  edition = game.register.editions.get(id) else return false
+  not game.replaced.has(person)
+    and game.cash >= 10
+    and not game.register.gowns.has(person)
+    and game.society.liking(person, edition.design.look) >= indifference
+    and edition.owners.size < edition.size
+    and every other_id, other in game.register.editions {
+      if other_id != id and other.maker == :house and other.design.look == edition.design.look {
+        not is_in_window(other) and every _, gown in game.register.gowns { gown.edition != other_id }
+      }
+    }
+}
+
 spec fn letter_from(patron: PersonId, game: Game) -> Letter? {
   game.letters.first_where(letter => letter.patron.id == patron)
 }
@@ -72,6 +96,8 @@ pub spec fn has_made(move: Move, before: Game, after: Game, dice: Rng) -> Bool {
     :withdraw(id) => was.editions.get(id) is some(edition)
       and has_amended(id, Edition { ..edition, is_withdrawn: true }, was, now)
     :give(id, person) => has_given(id, person, was, now)
+    :send_another(person) => gift_that_burst(person, before) is some(id)
+      and has_given(id, person, was, now)
     :open_ball => has_held_ball(before, after, dice)
   }
 
@@ -81,7 +107,13 @@ pub spec fn has_made(move: Move, before: Game, after: Game, dice: Rng) -> Bool {
     else => before.gifts_left
   }
 
-  is_done and after.gifts_left == gifts_left and every recipe: Recipe {
+  is_list_kept = match move {
+    :send_another(person) => after.replaced == before.replaced + [person]
+    :open_ball => after.replaced.is_empty()
+    else => after.replaced == before.replaced
+  }
+
+  is_done and is_list_kept and after.gifts_left == gifts_left and every recipe: Recipe {
     after.knows(recipe) == (before.knows(recipe) or move == :learn(recipe))
   }
 }
@@ -167,6 +199,7 @@ pub spec fn has_paid_for(move: Move, before: Game, after: Game) -> Bool {
   spent = match move {
     :learn(recipe) => price_of(recipe)
     :announce(plan) => cost_of(plan)
+    :send_another(_) => 10
     :accept(patron) if letter_from(patron, before) is some(letter) => bond_of(letter.patron)
     else => 0
   }
