@@ -1,7 +1,9 @@
 // Sending another gown when a gift has burst.
+import random { Rng }
 import ./cases { Script, azure_tulip, burst_gift, rose_bell }
+import ./city { PersonId }
 import ./game { Game }
-import ./moves { Move, Plan }
+import ./moves { Move, Plan, Refusal }
 import ./register { Gown }
 import ./soap { Design }
 
@@ -132,4 +134,91 @@ test "a ruined house has nobody to make it up to" {
   script.announce(90, azure_tulip, price: 999)
   expect script.ball() == -50 and script.game.ledger[1].burst == 1
   expect script.game.let_down().is_empty() and script.game.refusal(send) == :season_over
+}
+
+// The ticket's words, kept from the moves alone. Each map gives the edition of someone's gift.
+data Model { game: Game, given_today: Map<PersonId, Int> = Map(), owed: Map<PersonId, Int> = Map() }
+
+fn Model.plain_refusal(self, person: PersonId) -> Refusal? {
+  if @game.is_over() { return :season_over }
+  id = @owed.get(person) else return :no_burst_gift
+  editions = @game.register.editions
+  look = editions[id].design.look
+  wearable = @game.register.window(:house) + @given_today.values()
+  if @game.register.gowns.has(person) { return :already_dressed }
+  if @game.society.liking(person, look) < 0 { return :unwanted }
+  if editions[id].owners.size == editions[id].size { return :none_left }
+  if wearable.any(other => other != id and editions[other].design.look == look) {
+    return :other_edition
+  }
+
+  if @game.cash < 10 { :too_dear } else { none }
+}
+
+fn Model.attempt(edit self, move: Move) {
+  if @game.refusal(move) is not none { return }
+  before = copy @game
+  @game.play(move)
+  match move {
+    :give(id, person) => @given_today[person] = id
+    :send_another(person) => {
+      id = @owed.swap_remove(person) else panic("she wasn't owed one")
+      @given_today[person] = id
+      number = before.register.editions[id].owners.size + 1
+      expect @game.register.gowns.get(person) == Gown { edition: id, number, paid: 0 }
+      expect @game.cash == before.cash - 10 and @game.gifts_left == before.gifts_left
+    }
+    :open_ball => {
+      ball = @game.society.last_ball
+      for person, id in @given_today {
+        expect ball.outfits[person]?.gown.edition == id and ball.outfits[person]?.gown.paid == 0
+      }
+
+      @owed = replace(edit @given_today, Map())
+      @owed.retain((person, _) => ball.worn_by(person) is none and not @game.is_over())
+    }
+    else => {}
+  }
+
+  expect @game.let_down() == @owed.keys().sorted()
+}
+
+// Small editions of two looks, so that they often run out or meet an older one.
+fn careless_move(model: Model, edit rng: Rng) -> Move? {
+  edition = rng.choice(model.game.register.window(:house))
+  design = Design { look: [rose_bell, azure_tulip][rng.below(2)], soap: :suds }
+  match rng.below(10) {
+    0 | 1 if model.game.cash > 200 =>
+      Move.announce(Plan { design, size: 2 + rng.below(12), price: 45 })
+    2 => Move.withdraw(try edition)
+    3 => Move.give(try edition, try rng.choice(model.owed.keys()))
+    4..=7 => Move.give(try edition, 26 + rng.below(120))
+    else => Move.send_another(rng.choice(model.owed.keys()) else rng.below(200))
+  }
+}
+
+test "in careless seasons, the list and each refusal agree with a plain model" {
+  set_time_limit(120s)
+  var seen = Set<Refusal?>()
+  for seed in 1..=30 {
+    var rng = random.new(seed)
+    var model = Model { game: Game(seed) }
+    while not model.game.is_over() {
+      for _ in 0..12 {
+        if careless_move(model, edit rng) is some(move) { model.attempt(move) }
+        for person in 0..200 {
+          refusal = model.game.refusal(:send_another(person))
+          expect refusal == model.plain_refusal(person)
+          seen.add(refusal)
+        }
+      }
+
+      model.attempt(:open_ball)
+    }
+  }
+
+  expect seen.has(none)
+  for refusal in [Refusal.already_dressed, :unwanted, :none_left, :other_edition, :too_dear] {
+    expect seen.has(refusal)
+  }
 }
