@@ -3,8 +3,10 @@ import icons { Icon }
 import ../desk
 import ../rules/ball { group_sightings }
 import ../rules/city { Person, Regard, admirers_of }
+import ../rules/moves { courier_fee }
 import ../rules/register { Gown }
 import ../season
+import ./courier { SendAnother }
 import ./look_button { LookButton }
 import ../rules/words { money }
 
@@ -28,6 +30,7 @@ pub view CallingCard(person: Person) {
       </div>
     </dl>
     <Gifts person={person}/>
+    if not season.is_at_ball { <BurstGift person={person}/> }
     <div><h3 class="idols">"She admires"</h3><p>{person.idols.map(name_of).join(", ")}</p></div>
     <div class="cravings">
       <h3>"She craves, best first"</h3>
@@ -72,6 +75,16 @@ view Gifts(person: Person) {
       </div>
     }
   }
+}
+
+view BurstGift(person: Person) {
+  id = season.game.burst_gift_of(person.id) else return
+  look = season.game.register.editions[id].design.look
+
+  <div class="offer-gift" id="amends">
+    <small>"Her {look.label()} burst. A courier costs {money(courier_fee)}."</small>
+    <SendAnother person={person} look={look}/>
+  </div>
 }
 
 fn describe(regard: Regard, count: Int) -> Text { count.with_noun(regard.name, "{regard.name}s") }

@@ -3,8 +3,10 @@ import icons { Icon }
 import widgets/toasts
 import ../rules/city { PersonId }
 import ../rules/game { window_size }
+import ../rules/moves { courier_fee }
 import ../rules/register { Edition, Maker }
 import ../season
+import ./courier { SendAnother }
 import ./dial { Dial }
 import ./look_button { LookButton }
 import ./person_picker { PersonPicker }
@@ -20,7 +22,9 @@ pub view Windows() {
       <h2>"Your window"</h2>
       <small id="allowance">
         "{@ours.size} of {window_size} looks"
-        if @is_trading { " · {season.game.gifts_left.with_noun("gift", "gifts")} left" }
+        if @is_trading {
+          " · {season.game.gifts_left.with_noun("gift", "gifts")} left"
+        }
       </small>
     </header>
     if @ours.is_empty() {
@@ -33,6 +37,7 @@ pub view Windows() {
       edition = season.game.register.editions.get(id) else continue
       <Offer id={id} edition={edition}/>
     }
+    if not season.is_at_ball { <BurstGifts/> }
     for maker in [Maker.couturier, Maker.copyist] { <Rival maker={maker}/> }
   </section>
 }
@@ -46,7 +51,7 @@ view Offer(id: Int, edition: Edition) {
         <button
           class="ghost icon small"
           aria-label="Withdraw {edition.design.look.label()}"
-          data-tip="Withdraw it, and pour the rest away"
+          data-tip="Withdraw it from sale, with no refund"
           on.click={season.play(:withdraw(id))}
         >
           <Icon name={icons.x}/>
@@ -92,6 +97,29 @@ view Trade(id: Int, edition: Edition) {
       among={@muses}
       on.pick={give_to(value)}
     />
+  }
+}
+
+view BurstGifts() {
+  live let_down = season.game.let_down()
+
+  if not @let_down.is_empty() {
+    <div id="burst">
+      <h3>"Gifts that burst"</h3>
+      <small>"Each costs {money(courier_fee)}, but none of today's gifts."</small>
+      <ul>
+        for id in @let_down {
+          person = season.game.society.people[id]
+          edition = season.game.burst_gift_of(id) else continue
+          look = season.game.register.editions[edition].design.look
+          <li>
+            <b>{person.name}</b>
+            <LookButton look={look}/>
+            <SendAnother person={person} look={look} aria-label="Send her another: {person.name}"/>
+          </li>
+        }
+      </ul>
+    </div>
   }
 }
 

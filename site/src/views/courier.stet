@@ -1,0 +1,21 @@
+// The button that replaces a burst gift, with why it can't be pressed.
+import widgets/toasts
+import ../rules/city { Person }
+import ../rules/looks { Look }
+import ../season
+
+pub view SendAnother(person: Person, look: Look, ...button) {
+  live refusal = season.game.refusal(:send_another(person.id))
+
+  fn send(event: PointerEvent) {
+    // The next lady's button moves up under the pointer, so a double click would send her one too.
+    if event.click_count > 1 { return }
+    toasts.show("{person.name} will wear your {look.label()} tonight.", duration: 3s)
+    season.play(:send_another(person.id))
+  }
+
+  <button class="small" disabled={@refusal is not none} on.click={send(event)} ...>
+    "Send her another"
+  </button>
+  if @refusal is some(why) { <small class="excuse">{why.reason}</small> }
+}
