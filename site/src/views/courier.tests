@@ -144,3 +144,10 @@ test "a closed house offers no replacements" {
   expect text_of(tab, ".wore").starts_with("Her Rose Bell no. 4 of 20 burst")
   expect tab.count(css("#burst, #amends")) == 0
 }
+
+test "the help explains it" {
+  tab = open_season([])
+  tab.click("How to play")
+  expect tab.texts(css("dialog dt")).has("Send another")
+  expect text_of(tab, "dialog dd").contains("The courier costs £10, but none of your 3 gifts.")
+}

@@ -3,6 +3,7 @@ import ../rules/accounts { rent }
 import ../rules/commission { craze_size, exclusive_balls, exclusive_buyers }
 import ../rules/game { gifts_per_ball, season_length }
 import ../rules/letters { Request, term_length }
+import ../rules/moves { courier_fee }
 import ../rules/rivals { worth_copying }
 import ../rules/words { money }
 
@@ -28,6 +29,9 @@ pub view Help(on.close) {
       </Rule>
       <Rule title="Hope">
         "A gown that bursts before eight is never noticed, and its buyer gets half her money back. No gown lasts until morning."
+      </Rule>
+      <Rule title="Send another">
+        "If a gift bursts, your window offers to send her another the next morning, until the ball opens. The courier costs {money(courier_fee)}, but none of your {gifts_per_ball} gifts. It's the same edition's next gown, even if you've withdrawn it, so there must be one left, and no newer edition of that look on sale or given for tonight."
       </Rule>
       <Rule title="Move on">
         "Whoever sees a look on an inferior drops it. Once {worth_copying} people crave it, Dregs & Daughters may sell copies to anyone."
