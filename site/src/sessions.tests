@@ -46,6 +46,7 @@ type Step =
   | reprice
   | withdraw
   | give
+  | send_another
   | undo
   | reload
   | open_ball
@@ -88,6 +89,7 @@ fn move_for(step: Step, game: Game, edit rng: Rng) -> Move? {
     :reprice => Move.reprice(try edition, 31 + rng.below(40))
     :withdraw if window.size > 1 => Move.withdraw(try edition)
     :give => Move.give(try edition, rng.below(200))
+    :send_another => Move.send_another(try rng.choice(game.let_down()))
     :open_ball if not game.risks_ruin() => Move.open_ball
     else => none
   }
@@ -113,7 +115,8 @@ fn make_move(tab: BrowserTab, move: Move, game: Game) {
     }
     :open_ball => tab.click("Open the ball")
     :accept(patron) => tab.click("Accept the letter from {game.society.people[patron].name}")
-    :learn(_) | :send_another(_) => panic("no step makes that move")
+    :send_another(person) => tab.click("Send her another: {game.society.people[person].name}")
+    :learn(_) => panic("no step buys a recipe")
   }
 }
 
@@ -127,6 +130,9 @@ fn check_screen(tab: BrowserTab, side: Int, model: Model) {
   expect tab.count(css(".letter")) == if model.is_at_ball(side) { 0 } else { game.letters.size }
   expect tab.texts(css("#commission dd")).first()
     == game.commission.map(open => "{open.balls_left()}")
+
+  let_down = if model.is_at_ball(side) { [] } else { game.let_down() }
+  expect tab.texts(css("#burst b")) == let_down.map(id => game.society.people[id].name)
 
   window = game.register.window(:house).map(id => game.register.editions[id])
   expect text_of(tab, ".stock")
@@ -150,7 +156,7 @@ const errands: List<Step> = [:announce, :reprice, :reprice, :withdraw, :give, :u
 fn plan_session(edit rng: Rng) -> List<(Step, Int)> {
   var plan = List<(Step, Int)>()
   for ending in [Step.skip, :reprice, :reload, :open_ball, :sit_through] {
-    plan.push((:announce, rng.below(2)))
+    for step in [Step.send_another, :announce] { plan.push((step, rng.below(2))) }
     for step in rng.sample(errands, errands.size) { plan.push((step, rng.below(2))) }
     plan.push((:accept, rng.below(2)))
     host = rng.below(2)
@@ -161,7 +167,7 @@ fn plan_session(edit rng: Rng) -> List<(Step, Int)> {
   plan
 }
 
-test "two tabs and the save agree through letters, prices, Undo, reloads and balls" {
+test "two tabs and the save agree through letters, gifts, prices, Undo, reloads and balls" {
   set_time_limit(300s)
   var rng = random.new(each(1, 2))
   tabs = [open_season(launch()), open_another_tab()]
