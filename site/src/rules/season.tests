@@ -67,6 +67,26 @@ test "a whole saved season ends as it always has" {
   expect game.is_over() and game.cash == 25_528
 }
 
+// The version before couriers wrote this, and gave the figures below.
+const save_without_couriers = `{"seed":1,"moves":[`
+  + `{"announce":{"design":{"look":{"shape":"bell","sheen":"rose"},"soap":"suds"},"size":3,"price":999}},`
+  + `{"give":[4,48]},{"give":[4,52]},{"give":[4,59]},{"accept":48},"open_ball",`
+  + `{"announce":{"design":{"look":{"shape":"bell","sheen":"rose"},"soap":"suds"},"size":16,"price":61}},`
+  + `{"announce":{"design":{"look":{"shape":"bell","sheen":"azure"},"soap":"suds"},"size":3,"price":999}},`
+  + `{"give":[6,48]},{"give":[6,52]},{"give":[6,59]},{"reprice":[5,87]},"open_ball",`
+  + `{"withdraw":5},`
+  + `{"announce":{"design":{"look":{"shape":"bell","sheen":"rose"},"soap":"suds"},"size":35,"price":33}},`
+  + `{"announce":{"design":{"look":{"shape":"bell","sheen":"azure"},"soap":"suds"},"size":10,"price":32}},`
+  + `{"announce":{"design":{"look":{"shape":"tulip","sheen":"rose"},"soap":"suds"},"size":3,"price":999}},`
+  + `{"give":[9,48]},{"give":[9,52]},{"give":[9,59]},{"withdraw":8},"open_ball"`
+  + `]}`
+
+test "a season that was saved before gifts could be replaced plays out as it did" {
+  game = json.decode<Diary>(save_without_couriers).replay().game
+  expect game.ledger.map(night => (night.sold, night.burst, night.change()))
+    == [(0, 1, -212), (3, 2, 45), (27, 15, 295)]
+}
+
 // The sensible player's moves, and then some careless ones.
 fn muddle(edit player: Player, edit rng: random.Rng) {
   player.prepare()
