@@ -13,6 +13,12 @@ const right = 30.0
 const top = 22.0
 const floor = 168.0
 
+// A wave leaves one ball level, and reaches the next level, by this part of the way between them.
+const easing = 0.35
+
+// A pointer that's this near to a wave's line is on it.
+const reach = 8.0
+
 // `most` is the count at the top of the chart.
 pub data Axes { width: F64, balls: Int, most: Int }
 
@@ -32,14 +38,74 @@ fn Axes.point(self, ball: Int, count: Int) -> Point {
   }
 }
 
-pub fn paint(pen: Pen, axes: Axes, crazes: [Craze], traced: Look?) {
+// Of the waves that a point is on or under, the one whose line is nearest.
+pub fn look_at(at: Point, axes: Axes, crazes: [Craze]) -> Look? {
+  var nearest: (F64, Look)? = none
+  for craze in crazes {
+    line = line_of(craze, axes)
+    distance = line.map(piece => piece.distance_to(at)).min() else continue
+    if distance > reach and not line.any(piece => piece.is_over(at)) { continue }
+    if nearest is some((least, _)) and least <= distance { continue }
+    nearest = (distance, craze.look)
+  }
+
+  nearest?.1
+}
+
+// A straight stretch of a wave's line, from left to right.
+data Piece { from: Point, to: Point }
+
+fn Piece.distance_to(self, at: Point) -> F64 {
+  (run, rise) = (@to.x - @from.x, @to.y - @from.y)
+  along = ((at.x - @from.x) * run + (at.y - @from.y) * rise) / (run * run + rise * rise)
+  nearest = @from.toward(@to, along.clamp(0.0, 1.0))
+  (at.x - nearest.x).hypot(at.y - nearest.y)
+}
+
+fn Piece.is_over(self, at: Point) -> Bool {
+  along = (at.x - @from.x) / (@to.x - @from.x)
+  0.0 <= along <= 1.0 and @from.toward(@to, along).y <= at.y <= floor
+}
+
+// It leaves out the balls at which nobody craved the look, since every dead wave lies there.
+fn line_of(craze: Craze, axes: Axes) -> List<Piece> {
+  var line = List<Piece>()
+  for ball in 1..craze.counts.size {
+    (before, now) = (craze.counts[ball - 1], craze.counts[ball])
+    if before == 0 and now == 0 { continue }
+    (from, to) = (axes.point(ball - 1, before), axes.point(ball, now))
+    points = List.filled_by(9, step => along_curve(from, to, F64(step) / 8.0))
+    for step in 1..points.size {
+      line.push(Piece { from: points[step - 1], to: points[step] })
+    }
+  }
+
+  line
+}
+
+// A point on the Bézier curve that `paint_wave` draws from one ball to the next.
+fn along_curve(from: Point, to: Point, part: F64) -> Point {
+  ease = (to.x - from.x) * easing
+  (leaving, arriving) = (Point { ..from, x: from.x + ease }, Point { ..to, x: to.x - ease })
+  middle = leaving.toward(arriving, part)
+  early = from.toward(leaving, part).toward(middle, part)
+  late = middle.toward(arriving.toward(to, part), part)
+  early.toward(late, part)
+}
+
+pub fn paint(pen: Pen, axes: Axes, crazes: [Craze], traced: Look?, pointed: Look?) {
   paint_axes(pen, axes)
   for craze in crazes {
     pen.global_alpha = if traced is none or traced == craze.look { 1.0 } else { 0.16 }
-    paint_wave(pen, axes, craze)
+    paint_wave(pen, axes, craze, 1.5)
   }
 
+  // Six looks share each colour, so the wave that's pointed at is drawn again, boldly and on top.
   pen.global_alpha = 1
+  if crazes.first_where(craze => craze.look == pointed) is some(craze) {
+    paint_wave(pen, axes, craze, 3.5)
+  }
+
   paint_names(pen, axes, crazes.filter(craze => traced is none or traced == craze.look))
 }
 
@@ -63,7 +129,7 @@ fn paint_axes(pen: Pen, axes: Axes) {
   }
 }
 
-fn paint_wave(pen: Pen, axes: Axes, craze: Craze) {
+fn paint_wave(pen: Pen, axes: Axes, craze: Craze, line_width: F64) {
   hue = hue_of(craze.look.sheen)
   start = max((craze.counts.find_where(count => count > 0) else 0) - 1, 0)
   var last = axes.point(start, craze.counts[start])
@@ -71,13 +137,13 @@ fn paint_wave(pen: Pen, axes: Axes, craze: Craze) {
   pen.move_to(last.x, last.y)
   for ball in start + 1..craze.counts.size {
     next = axes.point(ball, craze.counts[ball])
-    ease = (next.x - last.x) * 0.35
+    ease = (next.x - last.x) * easing
     pen.bezier_curve_to(last.x + ease, last.y, next.x - ease, next.y, next.x, next.y)
     last = next
   }
 
   pen.stroke_style = "hsl({hue} 95% 72%)"
-  pen.line_width = 1.5
+  pen.line_width = line_width
   pen.stroke()
 
   pen.line_to(last.x, floor)

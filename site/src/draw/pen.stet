@@ -39,9 +39,10 @@ pub fn wipe(pen: Pen, width: F64, height: F64) {
   pixels =
     (canvas.get_bounding_client_rect().width * window.device_pixel_ratio).to_int_clamped(1, 2700)
   scale = F64(pixels) / width
-  if canvas.width != pixels {
+  rows = (height * scale).round().to_int_clamped(1, 2700)
+  if canvas.width != pixels or canvas.height != rows {
     canvas.width = pixels
-    canvas.height = (height * scale).round().to_int_clamped(1, 2700)
+    canvas.height = rows
   }
 
   pen.set_transform(scale, 0, 0, scale, 0, 0)

@@ -3,6 +3,11 @@ section { position: relative; gap: 0.3rem; padding-block: 0 0.4rem }
 .sheet { max-height: 17rem; --background: var(--card) }
 .sheet :global(td) { padding-block: 0.15rem }
 
+.chart { position: relative }
+
+/* The view shifts it left by its share of the way across, which keeps it within the chart. */
+#wave { position: absolute; padding: 0.1rem 0.6rem; border-radius: 1rem; background: #fff6e0; color: #2a1c05; font: 1rem var(--font-heading); white-space: nowrap; pointer-events: none }
+
 .caption { font-size: 0.78rem; color: var(--muted-foreground) }
 
 @media (min-width: 36rem) {

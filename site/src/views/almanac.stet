@@ -4,10 +4,10 @@ import fields
 import extra/data_table { column }
 import widgets/tabs
 import ../desk
-import ../draw/craze_chart { Axes }
-import ../draw/pen { wipe }
+import ../draw/craze_chart { Axes, look_at }
+import ../draw/pen { Point, wipe }
 import ../rules/accounts { rent }
-import ../rules/looks { all_looks }
+import ../rules/looks { Look, all_looks }
 import ../rules/trends { Craze, crazes_in }
 import ../season
 import ./look_button { LookButton }
@@ -46,6 +46,19 @@ pub view Almanac() {
 
 view CrazeChart() {
   var width = 0.0
+  var pointer: Point? = none
+
+  live axes = Axes.fitting(@width, @crazes)
+  live pointed: Look? = if @pointer is some(at) { look_at(at, @axes, @crazes) } else { none }
+
+  fn point(event: PointerEvent) { @pointer = Point { x: event.x, y: event.y } }
+
+  // The place that was tapped may now be another wave's.
+  task forget_pointer {
+    restart on @width, @crazes
+
+    @pointer = none
+  }
 
   fn follow_width(canvas: HTMLCanvasElement) {
     ResizeObserver(_ => @width = canvas.get_bounding_client_rect().width).observe(canvas)
@@ -53,21 +66,39 @@ view CrazeChart() {
 
   task paint {
     run while @width > 0.0
-    restart on @width, @crazes, desk.traced
+    restart on @width, @crazes, desk.traced, @pointed
 
     pen = document.element("canvas#crazes").get_context("2d") else return
     wipe(pen, @width, craze_chart.height)
-    craze_chart.paint(pen, Axes.fitting(@width, @crazes), @crazes, desk.traced)
+    craze_chart.paint(pen, @axes, @crazes, desk.traced, @pointed)
   }
 
   <p class="caption">"How many craved each look, ball by ball"</p>
-  <canvas
-    id="crazes"
-    role="img"
-    aria-label="A chart of crazes. The Looks tab has their figures."
-    style.height="{craze_chart.height}px"
-    on.mount={follow_width(element)}
-  ></canvas>
+  <div class="chart">
+    // A finger leaves as soon as it's lifted, so the name stays until the next tap.
+    <canvas
+      id="crazes"
+      role="img"
+      aria-label="A chart of crazes. The Looks tab has their figures."
+      style.height="{craze_chart.height}px"
+      on.mount={follow_width(element)}
+      on.pointermove={point(event)}
+      on.pointerup={point(event)}
+      on.pointerleave={if not event.touch { @pointer = none }}
+      on.pointercancel={@pointer = none}
+    ></canvas>
+    if @pointer is some(at) and @pointed is some(look) {
+      <span
+        id="wave"
+        role="status"
+        style.left="{at.x}px"
+        style.top="{at.y}px"
+        style.translate="{-100.0 * at.x / @width}% -170%"
+      >
+        {look.label()}
+      </span>
+    }
+  </div>
 }
 
 data LookRow {

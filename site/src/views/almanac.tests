@@ -1,4 +1,4 @@
-import test_tabs { css, wait }
+import test_tabs { BrowserTab, css, wait }
 import ../helpers { game_after, launch, open_season, rose_bell, text_of }
 import ../rules/cases { good_exclusive }
 import ../rules/moves { Move }
@@ -17,6 +17,60 @@ test "the chart puts a look's admirers at the right ball and height" {
 
   // Its name is just above the dot, and above that there's nothing.
   expect tab.color_at(css("#crazes"), x, 168.0 - 146.0 * 0.4).a < 100
+}
+
+// Where a count is drawn, while the chart has ten balls and goes up to 150.
+fn place_of(tab: BrowserTab, ball: F64, count: F64) -> (F64, F64) {
+  (
+    34.0 + (tab.bounding_box(css("#crazes")).width - 64.0) * ball / 9.0,
+    168.0 - 146.0 * count / 150.0,
+  )
+}
+
+fn name_pointed_at(tab: BrowserTab, ball: F64, count: F64) -> Text {
+  (x, y) = place_of(tab, ball, count)
+  tab.point_at(css("#crazes"), x, y)
+  text_of(tab, "#wave")
+}
+
+fn name_tapped(tab: BrowserTab, ball: F64, count: F64) -> Text {
+  (x, y) = place_of(tab, ball, count)
+  tab.finger_down(css("#crazes"), x, y)
+  tab.finger_up()
+  wait(1s)
+  text_of(tab, "#wave")
+}
+
+// At the seventh ball, 41 crave the Violet Orrery, 30 the Rose Bell and 14 the Gilt Tulip.
+test "pointing at a wave names its look, even while another is traced" {
+  tab = open_season(launch() + [Move.open_ball])
+  tab.click(each("Every craze", "Only Rose Bell"))
+  expect name_pointed_at(tab, 6.0, 41.0) == "Violet Orrery"
+  expect name_pointed_at(tab, 6.0, 30.0) == "Rose Bell"
+  expect name_pointed_at(tab, 6.0, 14.0) == "Gilt Tulip"
+  expect name_pointed_at(tab, 8.0, 100.0) == ""
+  expect name_pointed_at(tab, 3.5, 50.0) == "Gilt Tulip"
+  tab.hover("Ledger")
+  expect text_of(tab, "#wave") == ""
+}
+
+test "tapping a wave names its look, until the next tap or ball" {
+  tab = open_season(launch() + [Move.open_ball])
+  tab.resize(360, 740)
+  wait(500ms)
+  expect name_tapped(tab, 6.0, 30.0) == "Rose Bell"
+  expect name_tapped(tab, 8.0, 100.0) == ""
+  expect name_tapped(tab, 0.3, 3.0) == "Gilt Tulip" and tab.bounding_box(css("#wave")).x >= 0.0
+  for button in ["Open the ball", "Skip to morning"] { tab.tap(button) }
+  expect text_of(tab, "#wave") == ""
+}
+
+test "the chart keeps its shape if the window shrinks while a wave is pointed at" {
+  tab = open_season(launch() + [Move.open_ball])
+  expect name_pointed_at(tab, 6.0, 30.0) == "Rose Bell"
+  tab.resize(360, 740)
+  wait(500ms)
+  expect tab.attribute(css("#crazes"), "height") == "190"
 }
 
 test "the table of looks counts admirers, and adds up their means" {
