@@ -1,6 +1,7 @@
 // What's saved of a season. Loading one plays its moves again under the same rules, so not even a
 // diary that was edited by hand can break them.
 import json { Json }
+import ./city { PersonId }
 import ./game { Game }
 import ./moves { Move }
 import ./register { Price }
@@ -49,6 +50,23 @@ pub proof fn no_move_is_skipped(seed: Int, moves: [Move], count: Int) {
   }
 
   if 0 <= count < moves.size { no_move_is_skipped(seed, moves[..moves.size - 1], count) }
+}
+
+// Whatever else is done that morning, someone who was sent another gown keeps one, stays off the
+// list, and can't be sent a second.
+pub proof fn a_gift_is_replaced_once(seed: Int, moves: [Move], sent_at: Int, person: PersonId) {
+  require 0 <= sent_at < moves.size and moves[sent_at] == :send_another(person)
+  require every at in sent_at..moves.size { moves[at] is not :open_ball }
+  claim if replayed(seed, moves) is some(game) {
+    game.register.gowns.has(person)
+      and game.replaced.has(person)
+      and game.burst_gift_of(person) is none
+      and game.refusal(:send_another(person)) is not none
+  }
+
+  if sent_at < moves.size - 1 {
+    a_gift_is_replaced_once(seed, moves[..moves.size - 1], sent_at, person)
+  }
 }
 
 // Dragging a price makes many moves in a row, and only the last of them is kept.

@@ -12,7 +12,8 @@ import ./moves { Move, Plan, Refusal, courier_fee }
 import ./register { Register, keeps_promises }
 import ./rivals
 import ./rulebook {
-  allows, has_held_ball, has_kept_commissions, has_made, has_paid_for, is_spent, price_of,
+  allows, gift_that_burst, has_held_ball, has_kept_commissions, has_made, has_paid_for, is_spent,
+  may_send_another, price_of,
 }
 import ./small_print { due_for, has_judged, has_received_letters, is_undecided, judged_until }
 import ./soap { Recipe }
@@ -108,6 +109,9 @@ pub fn Game.recipes_lacked(self, look: Look) -> List<Recipe> {
 
 // The edition of her gift from the house that burst at the last ball, while it's still to replace.
 pub fn Game.burst_gift_of(self, person: PersonId) -> Int? {
+  claim result
+    == if @is_over() or @replaced.has(person) { none } else { gift_that_burst(person, self) }
+
   if @is_over() or @replaced.has(person) { return none }
   outfit = try @society.last_ball.outfits[person]
   if outfit.has_lasted() or outfit.gown.paid > 0 { return none }
@@ -116,6 +120,9 @@ pub fn Game.burst_gift_of(self, person: PersonId) -> Int? {
 
 // Everyone who has such a gift, in order of precedence.
 pub fn Game.let_down(self) -> List<PersonId> {
+  claim every id: PersonId { result.has(id) == (@burst_gift_of(id) is not none) }
+  claim every at in 1..result.size { result[at - 1] < result[at] }
+
   @society.people.map(person => person.id).filter(id => @burst_gift_of(id) is not none)
 }
 
@@ -158,6 +165,8 @@ fn Game.refusal_of_gift(self, id: Int, person: PersonId) -> Refusal? {
 }
 
 fn Game.refusal_of_another(self, person: PersonId) -> Refusal? {
+  claim (result is none) == (not @is_over() and may_send_another(self, person))
+
   id = @burst_gift_of(person) else return :no_burst_gift
   if @her_objection(id, person) is some(objection) { return objection }
   if @register.editions[id].left() == 0 { return :none_left }
@@ -242,7 +251,7 @@ pub fn Game.play(edit self, move: Move) {
     :give(id, person) => if @register.issue(id, person, 0) { @gifts_left -= 1 }
     :send_another(person) => if @burst_gift_of(person) is some(id) {
       @spend(courier_fee)
-      @register.reissue(id, person)
+      @register.make_gown(id, person, 0)
       @replaced.push(person)
     }
     :accept(patron) => if @letter_from(patron) is some(letter) {

@@ -57,6 +57,15 @@ spec fn could_be_worn(id: Int, edition: Edition, gowns: Map<PersonId, Gown>) -> 
   edition.is_on_sale() or any _, gown in gowns { gown.edition == id }
 }
 
+spec fn is_repeated(id: Int, register: Register) -> Bool {
+  register.editions.get(id) is some(edition) and any other_id, other in register.editions {
+    other_id != id
+      and other.maker == edition.maker
+      and other.design.look == edition.design.look
+      and could_be_worn(other_id, other, register.gowns)
+  }
+}
+
 pub proof fn each_gown_has_one_owner(register: Register) {
   claim every one, hers in register.gowns {
     every other, theirs in register.gowns {
@@ -110,6 +119,8 @@ pub fn Register.has_gown_of(self, maker: Maker, look: Look) -> Bool {
 
 // Whether this edition's house has another of the same look, on sale or given for the coming ball.
 pub fn Register.has_other_edition(self, id: Int) -> Bool {
+  claim result == is_repeated(id, self)
+
   (maker, look) = (@editions[id].maker, @editions[id].design.look)
   for other_id, other in @editions {
     if other_id == id or other.maker != maker or other.design.look != look { continue }
@@ -164,16 +175,12 @@ pub fn Register.issue(edit self, id: Int, owner: PersonId, paid: Payment) -> Boo
   true
 }
 
-// Gives away an edition's next gown, even if it has been withdrawn.
-pub fn Register.reissue(edit self, id: Int, owner: PersonId) {
+// Makes an edition's next gown, even if it has been withdrawn.
+pub fn Register.make_gown(edit self, id: Int, owner: PersonId, paid: Payment) {
   proved require 0 <= id < @editions.size and @editions[id].left() > 0
-  proved require not @gowns.has(owner) and not @has_other_edition(id)
+  proved require not @gowns.has(owner) and not is_repeated(id, self)
   claim keeps_promises(old @editions, @editions)
 
-  @make_gown(id, owner, 0)
-}
-
-fn Register.make_gown(edit self, id: Int, owner: PersonId, paid: Payment) {
   @editions[id].owners.push(owner)
   @gowns[owner] = Gown { edition: id, number: @editions[id].owners.size, paid }
 }

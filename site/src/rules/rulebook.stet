@@ -59,14 +59,14 @@ spec fn may_give(game: Game, edition: Edition, person: PersonId) -> Bool {
 }
 
 // The edition of her gown at the last ball, if it was the house's gift and it burst.
-spec fn gift_that_burst(person: PersonId, game: Game) -> Int? {
+pub spec fn gift_that_burst(person: PersonId, game: Game) -> Int? {
   outfit = try game.society.last_ball.outfits[person]
   edition = try game.register.editions.get(outfit.gown.edition)
   is_burst_gift = edition.maker == :house and outfit.gown.paid == 0 and outfit.lifetime < 8
   if is_burst_gift { outfit.gown.edition } else { none }
 }
 
-spec fn may_send_another(game: Game, person: PersonId) -> Bool {
+pub spec fn may_send_another(game: Game, person: PersonId) -> Bool {
   id = gift_that_burst(person, game) else return false
   edition = game.register.editions.get(id) else return false
   not game.replaced.has(person)
@@ -76,7 +76,8 @@ spec fn may_send_another(game: Game, person: PersonId) -> Bool {
     and edition.owners.size < edition.size
     and every other_id, other in game.register.editions {
       if other_id != id and other.maker == :house and other.design.look == edition.design.look {
-        not is_in_window(other) and every _, gown in game.register.gowns { gown.edition != other_id }
+        not is_in_window(other)
+          and every _, gown in game.register.gowns { gown.edition != other_id }
       }
     }
 }
@@ -96,8 +97,8 @@ pub spec fn has_made(move: Move, before: Game, after: Game, dice: Rng) -> Bool {
     :withdraw(id) => was.editions.get(id) is some(edition)
       and has_amended(id, Edition { ..edition, is_withdrawn: true }, was, now)
     :give(id, person) => has_given(id, person, was, now)
-    :send_another(person) => gift_that_burst(person, before) is some(id)
-      and has_given(id, person, was, now)
+    :send_another(person) =>
+      gift_that_burst(person, before) is some(id) and has_given(id, person, was, now)
     :open_ball => has_held_ball(before, after, dice)
   }
 
