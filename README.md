@@ -23,7 +23,8 @@ It's written in Stet, whose pages are experimental. It has been tried only in Ch
 6. **Send another** when a gift bursts, on the morning after.
 7. **Accept a commission** when patrons write, if you think that you can meet its terms.
 
-Point at a wave on the craze chart, or tap it, to see which look it is.
+Point at a wave on the craze chart, or tap it, to see which look it is. Where waves overlap, the one
+whose line is nearest is named, and drawn boldly. A tapped name stays until the next tap or ball.
 
 The season is saved in the browser as you play, but a crash of the browser can lose about the last
 minute of play, balls included. Anything since the last ball can be undone. If another tab plays on
@@ -85,8 +86,8 @@ The writers are the first in precedence, above the Clerks, who meet all of these
 
 An open commission stays above the ballroom, with its progress, and with who would buy or spoil it
 if the shops opened now and every gown lasted. The paper says how it ended. Each row of the ledger
-has that day's spending on recipes, editions and a bond, and what a commission paid. Its last figure
-is the whole change in the purse.
+has that day's spending on recipes, editions, couriers and a bond, and what a commission paid. Its
+last figure is the whole change in the purse.
 
 ## The rules, and what's proved
 
@@ -141,10 +142,22 @@ the editions, the gifts and the recipes, and that a refused one changes nothing.
 has a price starts locked. The rivals never touch the player's editions. The reason that's given
 for a refusal is only tested, and so is which move a click or a key makes.
 
-**The purse is exact.** It's proved to fall by just the price of a recipe, an edition or a bond, and
-to move at a ball by what the house's buyers and any commission paid, less half for each burst gown,
-less the rent. The ledger has those same figures, and after every ball, £600 plus its changes is the
-purse. No purchase overdraws the purse, and no ball costs more than the rent.
+**A burst gift is replaced once at most, and only on the morning after.** It's proved that:
+
+- The list has just those whose gift from the house burst at the last ball, and who haven't been sent
+  another since, in order of precedence. It's empty once the season is over.
+- Another can be sent just if she's on the list, has no gown and is willing, the purse has £10, the
+  edition has a gown left, and the house has no other edition of its look on sale or given.
+- Sending one gives her that edition's next gown, as a gift. It costs exactly £10, and never one of
+  the day's gifts.
+- Whatever else is done before the ball, short of Undo, she has a gown and can't be sent a second.
+
+That a season saved before there were couriers plays out as it did is only tested.
+
+**The purse is exact.** It's proved to fall by just the price of a recipe, an edition, a courier or a
+bond, and to move at a ball by what the house's buyers and any commission paid, less half for each
+burst gown, less the rent. The ledger has those same figures, and after every ball, £600 plus its
+changes is the purse. No purchase overdraws the purse, and no ball costs more than the rent.
 
 **A commission pays once at most, and exactly when its terms were met.** It's proved that:
 
@@ -169,10 +182,10 @@ diary plays every move before the first that's refused, and none from there on. 
 the browser, reading it back and following another tab are only tested.
 
 Everything else is only tested: the rest of the opening position, the forecasts, the advice, the
-chart's counts, the rivals' choices, and what the page shows. Tests play whole seasons and check each
-purchase, figure and commission against a plain model. Page tests play random sessions in two tabs,
-and read back the figures and some of both charts' pixels. The look of the gowns, the letters and
-the ball's animation was checked only by eye.
+chart's counts, which wave is pointed at, the rivals' choices, and what the page shows. Tests play
+whole seasons and check each purchase, figure, replacement and commission against a plain model. Page
+tests play random sessions in two tabs, and read back the figures and some of both charts' pixels.
+The look of the gowns, the letters and the ball's animation was checked only by eye.
 
 ## Where the brief was silent
 
@@ -214,3 +227,4 @@ The page uses Stet's look, icons, dialog, toasts, tabs, tooltips, combobox, extr
 extra/zoomable. It leaves out extra/panes, since the columns have nothing to gain from resizing and
 have to stack on a phone, and widgets/shortcuts, since its only keys belong to the ballroom's canvas.
 Letters aren't in a dialog, since choosing one takes a look at the ballroom and the atelier.
+A wave's name isn't one of the tooltips, which belong to a whole element and don't follow a pointer.
