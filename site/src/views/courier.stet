@@ -7,14 +7,12 @@ import ../season
 pub view SendAnother(person: Person, look: Look, ...button) {
   live refusal = season.game.refusal(:send_another(person.id))
 
-  fn send(event: PointerEvent) {
-    // The next lady's button moves up under the pointer, so a double click would send her one too.
-    if event.click_count > 1 { return }
+  fn send() {
     toasts.show("{person.name} will wear your {look.label()} tonight.", duration: 3s)
     season.play(:send_another(person.id))
   }
 
-  <button class="small" disabled={@refusal is not none} on.click={send(event)} ...>
+  <button class="small" disabled={@refusal is not none} on.click={send()} ...>
     "Send her another"
   </button>
   if @refusal is some(why) { <small class="excuse">{why.reason}</small> }
