@@ -42,7 +42,13 @@ pub fn mark_patron(pen: Pen, spot: Spot) {
   pen.stroke_style = "#fbf5e6"
   pen.line_width = 2
   pen.begin_path()
-  pen.round_rect(spot.x - 0.4 * spot.stature, spot.y - spot.stature - 6.0, 0.8 * spot.stature, spot.stature + 10.0, 9)
+  pen.round_rect(
+    spot.x - 0.4 * spot.stature,
+    spot.y - spot.stature - 6.0,
+    0.8 * spot.stature,
+    spot.stature + 10.0,
+    9,
+  )
   pen.stroke()
 
   pen.translate(spot.x, spot.y - spot.stature - 11.0)
