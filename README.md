@@ -91,8 +91,10 @@ last figure is the whole change in the purse.
 
 ## The rules, and what's proved
 
-The proofs cover every move in every game. They say nothing of a move that panics, or of what the
-page draws.
+The proofs cover every move in every game, with three gaps. They say nothing of a move that stops
+with an internal error, or of what the page shows. And they take most figures from the game itself,
+so the opening £600, the rent, the costs, the three gifts and how much someone must like a look to
+take or buy it are only tested.
 
 **A taste changes only through gowns that the customer has seen.** It's proved that:
 
@@ -103,17 +105,22 @@ page draws.
 - She sees every gown that her idols and her admirers arrive in.
 - Whoever sees a look on an inferior drops it, and dislikes it. Seeing it only on her idols never
   makes her like it less, and makes her crave it if it's new to her and fine enough for her rank.
-- Her impression of a look that she didn't see can only fade. That leaves out nostalgia, which can
-  make her like it more.
+- At a ball where she doesn't see a look, the good or bad impression that it made can only fade.
+  Nostalgia is separate, and can make her like it more.
 - She starts with no opinion of a look, forms none without seeing it, and can't crave it till then.
 
-How the city is made, who dances with whom, and how much each sighting moves her are only tested.
+How the city is made, who dances with whom, her liking for her pet shape and sheen, and how much
+each sighting moves her are only tested.
 
-**Forgotten looks become valuable again.** It's proved that a dropped look is forgotten within
-twenty balls in a row at which she sees gowns, but only of other looks. She then likes it more than
-if it were new to her, both before and after a ball at which she sees it only on idols. That holds
-however tired of it she was, and however often she had dropped it before. A look that has merely
-begun to bore her counts as "off it" on the page, but isn't dropped, and brings no nostalgia.
+**Forgotten looks become valuable again.** It's proved that, however often she has dropped a look:
+
+- She forgets it within twenty balls in a row at which she sees other looks, and not that one.
+- She then likes it more than if it were new to her, and still does after a ball at which she sees
+  it only on her idols.
+
+Twenty balls is a whole season, and the proof doesn't say how much more she likes it. So it's only
+tested that a craze can really come back before the season ends. A look that has merely begun to
+bore her counts as "off it" on the page, but isn't dropped, and brings no nostalgia.
 
 **Only gowns that survive get noticed.** It's proved that a gown lasts for its soap's hours, less
 its shape's strain, plus a throw of the game's dice that's made for it alone. The advertised odds
@@ -144,29 +151,32 @@ for a refusal is only tested, and so is which move a click or a key makes.
 
 **A burst gift is replaced once at most, and only on the morning after.** It's proved that:
 
-- The list has just those whose gift from the house burst at the last ball, and who haven't been sent
+- The list has exactly those whose gift from you burst at the last ball, and who haven't been sent
   another since, in order of precedence. It's empty once the season is over.
-- Another can be sent just if she's on the list, has no gown and is willing, the purse has £10, the
-  edition has a gown left, and the house has no other edition of its look on sale or given.
+- Another can be sent exactly when she's on the list, has no gown and is willing, the purse has £10,
+  the edition has a gown left, and you have no other edition of its look on sale or given for tonight.
 - Sending one gives her that edition's next gown, as a gift. It costs exactly £10, and never one of
   the day's gifts.
 - Whatever else is done before the ball, short of Undo, she has a gown and can't be sent a second.
 
 That a season saved before there were couriers plays out as it did is only tested.
 
-**The purse is exact.** It's proved to fall by just the price of a recipe, an edition, a courier or a
-bond, and to move at a ball by what the house's buyers and any commission paid, less half for each
-burst gown, less the rent. The ledger has those same figures, and after every ball, £600 plus its
-changes is the purse. No purchase overdraws the purse, and no ball costs more than the rent.
+**The purse is exact.** It's proved that:
+
+- By day, it falls by exactly the price of each recipe, edition, courier or bond, and never below £0.
+- At a ball, it gains what your buyers and any commission paid. It loses the rent, and half of what
+  was paid for each of your gowns that burst. So no ball costs more than the rent.
+- The ledger has those same figures. After every ball, its changes and the opening purse add up to
+  the purse.
 
 **A commission pays once at most, and exactly when its terms were met.** It's proved that:
 
-- Each morning has just the letters that the rules above call for, and only a ball changes them.
+- Each morning has exactly the letters that the rules above call for, and only a ball changes them.
 - Only accepting a letter opens a commission, one at a time, and only a ball ends it.
 - It's judged at each ball of its term, by who really arrived, and at no other. It ends at the first
   that meets its terms, spoils an exclusive, is the term's last or ruins the house.
-- It's counted as kept, and pays its bond and fee that night, just if its terms were met. Nothing
-  else is ever paid for one, and no house is ruined on the night that it's paid.
+- If its terms were met, it's kept, and pays its bond and fee that night. Otherwise it's lost.
+  Nothing else is ever paid for one, and no house is ruined on the night that it's paid.
 
 The reason that the paper gives, and the names of those who spoil a commission, are only tested.
 
@@ -175,11 +185,16 @@ edition or dice, and that a ball has the same purchases, bursts and changes of t
 purse and the commissions are. That a season saved before there were commissions plays out as it did
 is only tested.
 
-**The game agrees with its diary.** It's proved that a tab's game is always the one that its moves
-replay to, through merged prices and Undo. While a ball is being shown, the diary already has it,
-and no move is accepted. Undo takes back just the diary's last move, and never a ball. Opening a
-diary plays every move before the first that's refused, and none from there on. Writing the diary to
-the browser, reading it back and following another tab are only tested.
+**The game agrees with its diary,** which is the list of your moves that gets saved. It's proved that:
+
+- Playing the diary's moves again always gives the game that you have, even after Undo.
+- While a ball is being shown, the diary already has it, and no move is accepted.
+- Undo takes back just the diary's last move, and never a ball.
+- Opening a diary plays every move before the first that's refused, and none from there on.
+
+Price changes in a row to one edition count as one move, so one Undo takes them all back. That's only
+tested, and so are saving the diary, reading it back and following another tab. A save that can't be
+read at all opens a new city, with no warning.
 
 Everything else is only tested: the rest of the opening position, the forecasts, the advice, the
 chart's counts, which wave is pointed at, the rivals' choices, and what the page shows. Tests play
