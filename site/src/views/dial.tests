@@ -1,6 +1,8 @@
 import random { Rng }
 import test_tabs { BrowserTab, css }
-import ../helpers { launch, open_another_tab, open_season, text_of }
+import ../helpers {
+  launch, open_another_tab, open_on_phone, open_season, purse_after_ball, scroll_to, text_of,
+}
 import ../rules/moves { Move }
 
 with test_tabs
@@ -185,4 +187,57 @@ test "a drag that ends where it began doesn't hold the slider's end in place" {
 
   tab.type(field, "450")
   expect number_on(tab, slider) == 450
+}
+
+// Puts a finger a share of the way along a slider, and leaves it `dx` and `dy` pixels from there.
+fn swipe(tab: BrowserTab, slider: Slider, share: F64, dx: F64, dy: F64) {
+  target = "{slider.label} slider"
+  scroll_to(tab, target, 400.0)
+  box = tab.bounding_box(target)
+  (x, y) = (share * box.width, box.height / 2.0)
+  tab.finger_down(target, x, y)
+  tab.finger_move(target, x + dx, y + dy)
+}
+
+fn has_scrolled(tab: BrowserTab, slider: Slider) -> Bool {
+  box = tab.bounding_box("{slider.label} slider")
+  (box.y + box.height / 2.0 - 400.0).abs() > 5.0
+}
+
+test "a swipe up from a slider scrolls the page, and leaves nothing to save or undo" {
+  set_time_limit(120s)
+  tab = open_on_phone(launch() + [Move.open_ball])
+  save = tab.stored(:local, "season")
+  for (slider, number) in [(Slider.window, 30), (Slider.size, 20), (Slider.price, 30)] {
+    swipe(tab, slider, 0.8, 0.0, -200.0)
+    tab.finger_up()
+    expect has_scrolled(tab, slider) and number_on(tab, slider) == number
+  }
+
+  expect tab.is_disabled("Undo") and tab.stored(:local, "season") == save
+  tab.reload()
+  expect tab.is_disabled("Undo") and number_on(tab, :window) == 30
+  expect purse_after_ball(tab) == "£750" and text_of(tab, "#trade").starts_with("You sold 17 ")
+}
+
+test "a swipe up keeps a price that has just been typed" {
+  tab = open_on_phone(launch() + [Move.open_ball])
+  tab.type(field, "50")
+  swipe(tab, :window, 0.8, 0.0, -200.0)
+  tab.finger_up()
+  expect number_on(tab, :window) == 50 and purse_after_ball(tab) == "£960"
+}
+
+test "a price follows a finger that drags it sideways, and one Undo takes that back" {
+  tab = open_on_phone(launch() + [Move.open_ball])
+  tab.type(field, "50")
+  target = "{field} slider"
+  box = tab.bounding_box(target)
+  swipe(tab, :window, 0.8, -0.3 * box.width, 0.0)
+  expect (number_on(tab, :window) - 100).abs() <= 2
+  tab.finger_move(target, 0.99 * box.width, box.height / 2.0)
+  tab.finger_up()
+  expect number_on(tab, :window) == 200
+  tab.click("Undo")
+  expect number_on(tab, :window) == 30 and tab.is_disabled("Undo")
 }
