@@ -241,3 +241,57 @@ test "a price follows a finger that drags it sideways, and one Undo takes that b
   tab.click("Undo")
   expect number_on(tab, :window) == 30 and tab.is_disabled("Undo")
 }
+
+type Gesture = tap | drag | scroll_up | scroll_down | scroll_then_veer | interrupted | wheel
+
+// Returns the share of the way along that she has chosen, or none if she chose nothing.
+fn perform(gesture: Gesture, tab: BrowserTab, slider: Slider, start: F64, edit rng: Rng) -> F64? {
+  target = "{slider.label} slider"
+  box = tab.bounding_box(target)
+  (slant, end) = (1.4 * rng.float() - 0.7, if start < 0.5 { start + 0.4 } else { start - 0.4 })
+  match gesture {
+    :tap | :interrupted => swipe(tab, slider, start, 2.0, -2.0)
+    :drag => swipe(tab, slider, start, (end - start) * box.width, 60.0 * slant)
+    :scroll_up | :scroll_then_veer => swipe(tab, slider, start, 100.0 * slant, -100.0)
+    :scroll_down => swipe(tab, slider, start, 100.0 * slant, 100.0)
+    :wheel => {
+      scroll_to(tab, target, 400.0)
+      tab.scroll_by(target, 0.0, 100.0)
+    }
+  }
+
+  if gesture == :scroll_then_veer { tab.finger_move(target, end * box.width, box.height / 2.0) }
+
+  // The knob has to show the number in force while the finger is still down, too.
+  _ = number_on(tab, slider)
+  if gesture == :interrupted { tab.cancel_touch() } else if gesture != :wheel { tab.finger_up() }
+  expect has_scrolled(tab, slider) == (gesture is not :tap | :drag | :interrupted)
+  match gesture {
+    :tap => start
+    :drag => end
+    else => none
+  }
+}
+
+test "a tap or a sideways drag sets any slider, no other gesture does, and the keys still work" {
+  set_time_limit(240s)
+  slider = Slider.all[each(0..3)]
+  var rng = random.new(Int(slider))
+  tab = open_on_phone(launch() + [Move.open_ball])
+  for is_on_knob in [false, true] {
+    for gesture in rng.sample(Gesture.all, Gesture.all.size) {
+      (before, save) = (number_on(tab, slider), tab.stored(:local, "season"))
+      start = if is_on_knob { F64(before) / F64(slider.usual) } else { 0.1 + 0.8 * rng.float() }
+      if perform(gesture, tab, slider, start, edit rng) is some(share) {
+        // The knob's own width takes a little off each end of the scale.
+        expect (F64(number_on(tab, slider)) / F64(slider.usual) - share).abs() < 0.05
+      } else {
+        expect number_on(tab, slider) == before and tab.stored(:local, "season") == save
+      }
+
+      after = number_on(tab, slider)
+      tab.press_in("{slider.label} slider", "right")
+      expect number_on(tab, slider) == after + 1
+    }
+  }
+}
