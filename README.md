@@ -37,6 +37,9 @@ A mistyped price stays what it was before you began typing. Every slider shows t
 force, and an arrow key changes it by one, within what can be typed. A slider ends at £200 or 100
 gowns, and stretches only while its number needs more room.
 
+A finger sets a slider by tapping it, or by dragging it sideways. One that first moves up or down,
+or that lands to stop a coasting page, changes no number and leaves nothing to save or undo.
+
 ## When a gift bursts
 
 On the morning after a ball, your window lists everyone whose gift from you burst, in order of

@@ -1,4 +1,6 @@
 // A whole number that can be typed, or chosen with a slider.
+import browser
+import ./finger { Finger }
 
 // What's being typed, and the number from before the first key.
 data Draft { text: Text, former: Int }
@@ -21,6 +23,8 @@ pub view Dial(
   var dragged_from: Int? = none
   live slider_end = ((@dragged_from else number) + 1).clamp(usual, most)
 
+  var finger: Finger? = none
+
   fn enter(text: Str) {
     former = @draft?.former else number
     typed = text.trim().to_int() else 0
@@ -40,6 +44,28 @@ pub view Dial(
   // A key ends with a change event, but a drag that comes back to where it began doesn't.
   fn let_go() { @dragged_from = none }
 
+  fn listen(slider: HTMLInputElement) {
+    slider.on_input(_ => hear(slider))
+    slider.on_touchstart(touch => @finger = Finger.landing(touch), passive: false)
+    slider.on_touchmove(touch => @finger = @finger?.after_move(touch), passive: true)
+    slider.on_touchend(touch => if touch.target_touches.is_empty() { lift() })
+    slider.on_touchcancel(_ => @finger = none)
+  }
+
+  // Under a finger that isn't dragging, the knob is put straight back.
+  fn hear(slider: HTMLInputElement) {
+    chosen = slider.value.to_int() else panic("a slider holds a whole number")
+    if @finger is none | some(:dragging) { return slide(chosen) }
+    if @finger is some(:resting(landed, _)) { @finger = :resting(landed, chosen) }
+    slider.value = "{number}"
+  }
+
+  fn lift() {
+    if @finger is some(:resting(_, some(chosen))) { slide(chosen) }
+    @finger = none
+    let_go()
+  }
+
   <div class="dial">
     <span aria-hidden="true">{label}</span>
     <input
@@ -48,7 +74,7 @@ pub view Dial(
       min="1"
       max={@slider_end}
       value={number}
-      on.input={slide(value)}
+      on.mount={listen(element)}
       on.change={let_go()}
       on.pointerup={let_go()}
       on.pointercancel={let_go()}

@@ -295,3 +295,13 @@ test "a tap or a sideways drag sets any slider, no other gesture does, and the k
     }
   }
 }
+
+test "a second finger that brushes a slider during a swipe sets nothing" {
+  tab = open_on_phone(launch() + [Move.open_ball])
+  swipe(tab, :window, 0.2, 0.0, -100.0)
+  tab.finger_down("{field} slider", 150.0, 10.0, finger: 2)
+  tab.finger_up(finger: 1)
+  tab.finger_move("{field} slider", 100.0, 10.0, finger: 2)
+  tab.finger_up(finger: 2)
+  expect number_on(tab, :window) == 30 and tab.is_disabled("Undo")
+}
