@@ -1,0 +1,73 @@
+import test_tabs { BrowserTab, css, wait }
+import ./helpers {
+  first_edition, launch, open_on_phone, open_season, purse_after_ball, scroll_to, text_of,
+}
+import ./rules/cases { azure_tulip }
+import ./rules/moves { Move, Plan }
+import ./rules/soap { Design }
+
+with test_tabs
+
+const price = "Price of Rose Bell"
+const slider = "Price of Rose Bell slider"
+
+fn tulips(size: Int) -> Move {
+  :announce(Plan { design: Design { look: azure_tulip, soap: :suds }, size, price: 30 })
+}
+
+// Points at the middle of the part of the target that covers another.
+fn point_over(tab: BrowserTab, target: Str, covered: Str) {
+  (top, under) = (tab.bounding_box(target), tab.bounding_box(covered))
+  expect top.overlaps(under)
+  x = (max(top.x, under.x) + min(top.x + top.width, under.x + under.width)) / 2.0
+  y = (max(top.y, under.y) + min(top.y + top.height, under.y + under.height)) / 2.0
+  tab.point_at(target, x - top.x, y - top.y)
+}
+
+test "a double click on a name gives her a gown, and leaves the price under the list alone" {
+  tab = open_season(launch() + [Move.open_ball, tulips(20)])
+  tab.click("Give away one Azure Tulip")
+  name = css("[role=option] span", text: "Lady Eudora Gossamer")
+  point_over(tab, name, slider)
+  tab.double_click(name)
+  expect tab.is_visible("Lady Eudora Gossamer will wear your Azure Tulip tonight.")
+  expect text_of(tab, "#allowance") == "2 of 3 looks · 2 gifts left" and tab.value(price) == "30"
+  expect purse_after_ball(tab) == "£630"
+}
+
+// She has been asked whether to risk ruin, and the Rose Bells' slider is under Cancel.
+fn cancel_over_slider() -> BrowserTab {
+  moves: List<Move> = [
+    :open_ball, :learn(:soap(:castile)), tulips(1), :reprice(first_edition(), 199),
+  ]
+  tab = open_on_phone(launch() + moves)
+  tab.click("Open the ball")
+  cancel = tab.bounding_box("Cancel")
+  tab.press("escape")
+  scroll_to(tab, slider, cancel.y + cancel.height / 2.0)
+  tab.click("Open the ball")
+  wait(1s)
+  tab
+}
+
+test "a double click on Cancel closes the question, and leaves the price under it alone" {
+  tab = cancel_over_slider()
+  point_over(tab, "Cancel", slider)
+  tab.double_click("Cancel")
+  expect not tab.is_visible("Risk ruin?") and text_of(tab, "#balls") == "19"
+  expect tab.value(price) == "199" and not tab.is_visible("Skip to morning")
+}
+
+test "so does a double tap, and a tap a second later sets the price" {
+  tab = cancel_over_slider()
+  (cancel, under) = (tab.bounding_box("Cancel"), tab.bounding_box(slider))
+  (x, y) = (cancel.x + cancel.width / 2.0 - under.x, cancel.y + cancel.height / 2.0 - under.y)
+  tab.tap("Cancel")
+  for (pause, expected) in [(300ms, "199"), (1s, "139")] {
+    wait(pause)
+    tab.finger_down(slider, x, y)
+    tab.finger_up()
+    expect not tab.is_visible("Risk ruin?") and text_of(tab, "#balls") == "19"
+    expect tab.value(price) == expected and not tab.is_visible("Skip to morning")
+  }
+}
