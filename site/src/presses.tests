@@ -71,3 +71,72 @@ test "so does a double tap, and a tap a second later sets the price" {
     expect tab.value(price) == expected and not tab.is_visible("Skip to morning")
   }
 }
+
+// Each kind of press that leaves something else in its place.
+type Cover = gift_list | visit_list | recipe | question | help | card
+
+// Brings it up, and returns what's to be pressed.
+fn bring_up(cover: Cover, tab: BrowserTab) -> Text {
+  (opener, target) = match cover {
+    :gift_list => ("Give away one Azure Tulip", css("[role=option]:nth-child(5)"))
+    :visit_list => ("Call on someone", css("[role=option]:nth-child(5)"))
+    :recipe => ("Mermaid", "Buy the Mermaid recipe for £300")
+    :question => ("New season", "Cancel")
+    :help => ("How to play", "To the atelier")
+    :card => (css("#ballroom"), "Put her card away")
+  }
+
+  if cover == :card { tab.press_in(opener, "right") } else { tab.click(opener) }
+  wait(1s)
+  tab.hover(target)
+  target
+}
+
+// Presses a point of the window, whatever is there.
+fn press_at(tab: BrowserTab, x: F64, y: F64, is_finger: Bool) {
+  page = tab.bounding_box(css("html"))
+  if is_finger {
+    tab.finger_down(css("html"), x - page.x, y - page.y)
+    tab.finger_up()
+  } else {
+    tab.point_at(css("html"), x - page.x, y - page.y)
+    tab.pointer_down()
+    tab.pointer_up()
+  }
+}
+
+// All that a press could change. A field that took the focus would bring up a phone's keyboard.
+fn state_of(tab: BrowserTab) -> (Text, Text?, Int) {
+  (tab.screen(), tab.stored(:local, "season"), tab.count(css("input:focus, canvas:focus")))
+}
+
+test "the second half of a double click or tap does nothing, whatever the first uncovered" {
+  set_time_limit(300s)
+  (cover, is_finger, share) = (Cover.all[each(0..6)], each(false, true), each(0.6, 0.9))
+  moves = launch() + [Move.open_ball, tulips(20)]
+  tab = if is_finger { open_on_phone(moves) } else { open_season(moves) }
+  target = bring_up(cover, tab)
+  box = tab.bounding_box(target)
+  (x, y) = (box.x + share * box.width, box.y + box.height / 2.0)
+  press_at(tab, x, y, is_finger)
+  wait(300ms)
+  expect not tab.is_visible(target)
+  after_one = state_of(tab)
+
+  // A hand doesn't come down twice on quite the same spot.
+  press_at(tab, x - if is_finger { 12.0 } else { 2.0 }, y, is_finger)
+  expect state_of(tab) == after_one
+}
+
+test "quick presses all count on one slider, and on one that the first didn't uncover" {
+  is_finger = each(false, true)
+  tab = open_season(launch())
+  (upper, lower) = (tab.bounding_box("Edition size slider"), tab.bounding_box("Price slider"))
+  var seen = Set<Text>()
+  for (box, step) in [(upper, 0.0), (upper, 15.0), (lower, 15.0), (lower, 0.0)] {
+    press_at(tab, box.x + box.width / 2.0 + step, box.y + box.height / 2.0, is_finger)
+    seen.add("{tab.value("Edition size")} at {tab.value("Price")}")
+  }
+
+  expect seen.size == 4 and not seen.has("20 at 30")
+}
