@@ -40,6 +40,9 @@ gowns, and stretches only while its number needs more room.
 A finger sets a slider by tapping it, or by dragging it sideways. One that first moves up or down,
 or that lands to stop a coasting page, changes no number and leaves nothing to save or undo.
 
+The second half of a double click or tap does nothing to whatever the first uncovered. That's a press
+on the same spot within half a second, or one that the browser counts as the same double click.
+
 ## When a gift bursts
 
 On the morning after a ball, your window lists everyone whose gift from you burst, in order of
@@ -236,6 +239,7 @@ All of it is in site/src.
   spell out its claims, and playthrough.stet ties a game to its diary.
 - draw/ paints the canvases, and views/ has the rest of the page.
 - season.stet keeps the game, and desk.stet what the player is looking at.
+- presses.stet drops the second half of a double click, for the whole page.
 
 A save is a seed and a list of moves, which are played again on loading. So changing a number in
 rules/ also changes any season that's under way. One test pins how a saved season ends, to

@@ -15,6 +15,8 @@ fn tulips(size: Int) -> Move {
   :announce(Plan { design: Design { look: azure_tulip, soap: :suds }, size, price: 30 })
 }
 
+fn two_editions() -> List<Move> { launch() + [Move.open_ball, tulips(20)] }
+
 // Points at the middle of the part of the target that covers another.
 fn point_over(tab: BrowserTab, target: Str, covered: Str) {
   (top, under) = (tab.bounding_box(target), tab.bounding_box(covered))
@@ -25,7 +27,7 @@ fn point_over(tab: BrowserTab, target: Str, covered: Str) {
 }
 
 test "a double click on a name gives her a gown, and leaves the price under the list alone" {
-  tab = open_season(launch() + [Move.open_ball, tulips(20)])
+  tab = open_season(two_editions())
   tab.click("Give away one Azure Tulip")
   name = css("[role=option] span", text: "Lady Eudora Gossamer")
   point_over(tab, name, slider)
@@ -110,21 +112,39 @@ fn state_of(tab: BrowserTab) -> (Text, Text?, Int) {
   (tab.screen(), tab.stored(:local, "season"), tab.count(css("input:focus, canvas:focus")))
 }
 
-test "the second half of a double click or tap does nothing, whatever the first uncovered" {
+// The browser counts two clicks as a double only if they're made in one step, so the single click
+// is made in a season of its own.
+test "a double click does just what one click does, whatever that uncovers" {
   set_time_limit(300s)
-  (cover, is_finger, share) = (Cover.all[each(0..6)], each(false, true), each(0.6, 0.9))
-  moves = launch() + [Move.open_ball, tulips(20)]
-  tab = if is_finger { open_on_phone(moves) } else { open_season(moves) }
+  cover = Cover.all[each(0..6)]
+  states = [false, true].map(is_double => {
+    tab = open_season(two_editions())
+    target = bring_up(cover, tab)
+    if is_double { tab.double_click(target) } else { tab.click(target) }
+    expect not tab.is_visible(target)
+    state = state_of(tab)
+    tab.close()
+    state
+  })
+
+  expect states[0] == states[1]
+}
+
+test "the second half of a double tap does nothing, whatever the first uncovered" {
+  set_time_limit(300s)
+  (cover, share) = (Cover.all[each(0..6)], each(0.6, 0.9))
+  tab = open_on_phone(two_editions())
   target = bring_up(cover, tab)
   box = tab.bounding_box(target)
-  (x, y) = (box.x + share * box.width, box.y + box.height / 2.0)
-  press_at(tab, x, y, is_finger)
+  (x, y) = (share * box.width, box.height / 2.0)
+  tab.finger_down(target, x, y)
+  tab.finger_up()
   wait(300ms)
   expect not tab.is_visible(target)
   after_one = state_of(tab)
 
-  // A hand doesn't come down twice on quite the same spot.
-  press_at(tab, x - if is_finger { 12.0 } else { 2.0 }, y, is_finger)
+  // A finger doesn't come down twice on quite the same spot.
+  press_at(tab, box.x + x - 12.0, box.y + y, true)
   expect state_of(tab) == after_one
 }
 

@@ -2,6 +2,7 @@
 // only be there to scroll the page.
 import browser
 import ../draw/pen { Point }
+import ../presses
 
 // A finger that stays within this many pixels of where it landed is tapping.
 const tap_radius = 10.0
@@ -16,7 +17,7 @@ pub type Finger =
 // One that lands on a coasting page is only stopping it. That touch is the one that can't be
 // canceled, so long as its listener isn't passive.
 pub fn Finger.landing(touch: TouchEvent) -> Finger {
-  if not touch.cancelable or touch.touches.size > 1 { return :passing }
+  if not touch.cancelable or presses.is_stray or touch.touches.size > 1 { return :passing }
   :resting(point_of(touch), none)
 }
 
