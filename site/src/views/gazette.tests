@@ -1,6 +1,7 @@
 import test_tabs
-import ../helpers { first_edition, launch, open_season, text_of }
-import ../rules/cases { good_exclusive, spoiled_exclusive }
+import ../helpers { first_edition, launch, open_season, purse_after_ball, text_of }
+import ../rules/cases { Script, accepting, azure_tulip, good_exclusive, spoiled_exclusive }
+import ../rules/game { Game }
 import ../rules/moves { Move }
 
 with test_tabs
@@ -56,4 +57,33 @@ test "a result stays in the paper when the next term's letter is accepted" {
   tab.click("Accept the letter from Lady Fenella Gossamer")
   expect text_of(tab, "#purse, #result h3")
     == "£1,425 | Lady Delphine Gossamer's commission is kept"
+}
+
+// The morning after three Azure Tulips were given, from an edition that nobody can afford.
+fn dear_tulips(take script: Script) -> List<Move> {
+  script.announce(20, azure_tulip, price: 999, gifts: [
+    "Lady Delphine Gossamer",
+    "Lady Sidonie Puffett",
+    "Lady Honoria Wisp",
+  ])
+  _ = script.ball()
+  script.moves
+}
+
+test "the forewoman doesn't urge the sale of an exclusive's look until it's lost" {
+  next_advice = "No craze lasts. Start the next one with a few gifts."
+  tab = open_season(dear_tulips(accepting(:exclusive)))
+  expect text_of(tab, "#advice") == next_advice
+  tab.click("Withdraw Azure Tulip")
+  expect text_of(tab, "#advice") == next_advice
+  tab.click("Undo")
+  tab.type("Price of Azure Tulip", "40")
+  _ = purse_after_ball(tab)
+  expect text_of(tab, "#result h3") == "Lady Delphine Gossamer's commission is lost"
+  expect text_of(tab, "#advice") == "43 people crave the Azure Tulip, and nobody is selling it."
+}
+
+test "with no exclusive, she asks for a lower price for that look" {
+  tab = open_season(dear_tulips(Script { game: Game(1) }))
+  expect text_of(tab, "#advice").ends_with("Try a lower price.")
 }
