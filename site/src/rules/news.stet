@@ -4,6 +4,7 @@ import ./briefing { first_names }
 import ./city { Person }
 import ./commission { Commission, Settlement, craze_size, exclusive_balls, exclusive_buyers }
 import ./game { Game, gifts_per_ball, season_length }
+import ./looks { Look }
 import ./rivals { worth_copying }
 import ./society { Society }
 import ./trends { Craze, crazes_in }
@@ -103,22 +104,50 @@ pub fn trade_report(night: Accounts) -> Text {
   "{sales} {night.burst} of your gowns burst unseen{refunds}."
 }
 
-// The most useful thing to tell the player now.
+// Advice that urges a sale has a case of its own, so that a claim can say when it may be given.
+type Tip =
+  | sell_all
+  | lower_price(Look)
+  | revive(Look)
+  | sell(look: Look, craving: Int)
+  | other(Text)
+
+spec fn urges_selling(tip: Tip, look: Look) -> Bool {
+  match tip {
+    :sell_all => true
+    :lower_price(named) | :revive(named) | :sell(named, _) => named == look
+    :other(_) => false
+  }
+}
+
 pub fn advice(game: Game) -> Text {
-  window = game.register.window(:house)
-  orders = game.orders().values()
-  if game.ledger.size == season_length - 1 {
-    return "Tonight is the last ball. Sell all that you can."
+  match tip_for(game) {
+    :sell_all => "Tonight is the last ball. Sell all that you can."
+    :lower_price(look) => "People crave your {look.label()}, but can't afford it or prefer another gown. Try a lower price."
+    :revive(look) => "People miss the {look.label()}. A few gifts could revive it."
+    :sell(look, craving) => "{craving} people crave the {look.label()}, and nobody is selling it."
+    :other(words) => words
+  }
+}
+
+// The most useful thing to tell the player now.
+fn tip_for(game: Game) -> Tip {
+  // While an exclusive is open, she never urges the player to sell more of its look.
+  claim if game.commission is some(open) and open.letter.request == :exclusive {
+    not urges_selling(result, open.letter.look())
   }
 
-  if game.ledger.is_empty() { return first_advice(game) }
+  window = game.register.window(:house)
+  orders = game.orders().values()
+  if game.ledger.size == season_length - 1 { return :sell_all }
+  if game.ledger.is_empty() { return :other(first_advice(game)) }
 
   for id in window {
     look = game.register.editions[id].design.look
     if game.society.count(look, :craves) >= 5
         and not orders.has(id)
         and would_sell_cheap(game, id) {
-      return "People crave your {look.label()}, but can't afford it or prefer another gown. Try a lower price."
+      return :lower_price(look)
     }
   }
 
@@ -126,19 +155,17 @@ pub fn advice(game: Game) -> Text {
     if not game.can_make(craze.look) or game.register.is_offering(craze.look) { continue }
     if game.register.has_gown_of(:house, craze.look) { continue }
     if game.gifts_left > 0 and game.society.count(craze.look, :nostalgic) >= 60 {
-      return "People miss the {craze.look.label()}. A few gifts could revive it."
+      return :revive(craze.look)
     }
 
-    if craze.now() >= 15 {
-      return "{craze.now()} people crave the {craze.look.label()}, and nobody is selling it."
-    }
+    if craze.now() >= 15 { return :sell(craze.look, craze.now()) }
   }
 
   if game.gifts_left == gifts_per_ball {
-    return "No craze lasts. Start the next one with a few gifts."
+    return :other("No craze lasts. Start the next one with a few gifts.")
   }
 
-  "Finer recipes open the doors of the Nobility and Royalty, whose admirers pay far more."
+  :other("Finer recipes open the doors of the Nobility and Royalty, whose admirers pay far more.")
 }
 
 // No price wins a buyer who likes another gown better.

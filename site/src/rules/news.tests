@@ -1,5 +1,7 @@
 import ./cases { Script, accepting, good_craze, good_exclusive, lucky_entrance, rose_bell }
 import ./commission { Showing }
+import ./diary { played }
+import ./letters { Letter, term_length }
 import ./looks { Look, all_looks }
 import ./moves { Plan }
 import ./player { play_season }
@@ -97,6 +99,63 @@ test "whatever has been given away, she suggests only what can still be done" {
 
   for ending in ["could revive it.", "nobody is selling it."] {
     expect heard.any(words => words.ends_with(ending))
+  }
+}
+
+const last_advice = "Tonight is the last ball. Sell all that you can"
+
+// `plain` has had the same moves as `engaged`, but for the letter. Returns any advice held back.
+fn compare_advice(engaged: Game, plain: Game) -> Text? {
+  (words, usual) = (advice(engaged), advice(plain))
+  if engaged.commission is some(open) and open.letter.request == :exclusive {
+    name = open.letter.look().label()
+    expect not words.contains(name)
+    if usual == "{last_advice}." { expect words == "{last_advice}, but mind your exclusive." }
+    if usual == "{last_advice}." or usual.contains(name) { return usual }
+  }
+
+  expect words == usual
+  none
+}
+
+// Plays a letter's term with the look too dear to sell, and asks for advice with and without it on
+// sale. Returns all the advice that was held back.
+fn advice_held_back(letter: Letter, take plain: Game) -> List<Text> {
+  for id in plain.register.window(:house) { plain.play(:withdraw(id)) }
+  for recipe in plain.recipes_lacked(letter.look()) { plain.play(:learn(recipe)) }
+  var engaged = copy plain, held_back = List<Text?>()
+  engaged.play(:accept(letter.patron.id))
+  held_back.push(compare_advice(engaged, plain))
+
+  id = plain.register.editions.size
+  plan = Plan { ..plan_for(letter.look(), 5), price: 999 }
+  (engaged, plain) = (after_giving_away(plan, engaged), after_giving_away(plan, plain))
+  for _ in 1..term_length {
+    engaged.play(:open_ball)
+    plain.play(:open_ball)
+    if engaged.is_over() { break }
+    held_back.push(compare_advice(engaged, plain))
+    withdrawn = [engaged, plain].filter_map(game => played(game, :withdraw(id)))
+    held_back.push(compare_advice(withdrawn[0], withdrawn[1]))
+  }
+
+  held_back.filter_map(words => words)
+}
+
+test "an exclusive changes just the advice to sell its look, and other commissions change none" {
+  set_time_limit(120s)
+  var held_back = List<Text>()
+  for seed in 0..4 {
+    var player = play_season(seed, 0)
+    for _ in 0..season_length {
+      for letter in player.game.letters { held_back.append(advice_held_back(letter, player.game)) }
+      player.prepare()
+      player.attempt(:open_ball)
+    }
+  }
+
+  for ending in ["lower price.", "could revive it.", "nobody is selling it.", "all that you can."] {
+    expect held_back.any(words => words.ends_with(ending))
   }
 }
 
