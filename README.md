@@ -95,6 +95,9 @@ if the shops opened now and every gown lasted. The paper says how it ended. Each
 has that day's spending on recipes, editions, couriers and a bond, and what a commission paid. Its
 last figure is the whole change in the purse.
 
+While an exclusive is open, the forewoman doesn't suggest lowering the price of its look, selling it
+or reviving it, and gives her next advice instead. On the last day she adds "but mind your exclusive".
+
 ## The rules, and what's proved
 
 The proofs cover every move in every game, with three gaps. They say nothing of a move that stops
@@ -191,6 +194,10 @@ edition or dice, and that a ball has the same purchases, bursts and changes of t
 purse and the commissions are. That a season saved before there were commissions plays out as it did
 is only tested.
 
+**The forewoman minds an exclusive.** It's proved that while one is open, the advice that she picks
+is never to cheapen, sell or revive its look, or simply to sell all that you can. The words for each
+piece of advice are only tested, and so is that the rest of her advice ignores commissions.
+
 **The game agrees with its diary,** which is the list of your moves that gets saved. It's proved that:
 
 - Playing the diary's moves again always gives the game that you have, even after Undo.
@@ -202,7 +209,7 @@ Price changes in a row to one edition count as one move, so one Undo takes them 
 tested, and so are saving the diary, reading it back and following another tab. A save that can't be
 read at all opens a new city, with no warning.
 
-Everything else is only tested: the rest of the opening position, the forecasts, the advice, the
+Everything else is only tested: the rest of the opening position, the forecasts, other advice, the
 chart's counts, which wave is pointed at, the rivals' choices, and what the page shows. Tests play
 whole seasons and check each purchase, figure, replacement and commission against a plain model. Page
 tests play random sessions in two tabs, and read back the figures and some of both charts' pixels.

@@ -139,3 +139,10 @@ test "a ball's accounts have that day's recipes and editions, and no earlier day
   expect game.ledger.map(night => (night.spent, night.change())) == [(470, -530), (0, -60)]
   expect game.cash == 10
 }
+
+// A term's first morning, with an exclusive of this look open, whether or not anyone asked for it.
+pub fn with_exclusive(take game: Game, look: Look) -> Game {
+  patron = game.society.people.first_where(person => person.pet_look() == look) else panic("nobody loves it")
+  letter = Letter { patron, request: :exclusive, last_ball: game.ledger.size + 4 }
+  Game { ..game, commission: Commission { letter } }
+}

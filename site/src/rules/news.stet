@@ -107,6 +107,7 @@ pub fn trade_report(night: Accounts) -> Text {
 // Advice that urges a sale has a case of its own, so that a claim can say when it may be given.
 type Tip =
   | sell_all
+  | sell_all_but_exclusive
   | lower_price(Look)
   | revive(Look)
   | sell(look: Look, craving: Int)
@@ -116,13 +117,15 @@ spec fn urges_selling(tip: Tip, look: Look) -> Bool {
   match tip {
     :sell_all => true
     :lower_price(named) | :revive(named) | :sell(named, _) => named == look
-    :other(_) => false
+    :sell_all_but_exclusive | :other(_) => false
   }
 }
 
 pub fn advice(game: Game) -> Text {
   match tip_for(game) {
     :sell_all => "Tonight is the last ball. Sell all that you can."
+    :sell_all_but_exclusive =>
+      "Tonight is the last ball. Sell all that you can, but mind your exclusive."
     :lower_price(look) => "People crave your {look.label()}, but can't afford it or prefer another gown. Try a lower price."
     :revive(look) => "People miss the {look.label()}. A few gifts could revive it."
     :sell(look, craving) => "{craving} people crave the {look.label()}, and nobody is selling it."
@@ -139,11 +142,16 @@ fn tip_for(game: Game) -> Tip {
 
   window = game.register.window(:house)
   orders = game.orders().values()
-  if game.ledger.size == season_length - 1 { return :sell_all }
+  exclusive = exclusive_look(game)
+  if game.ledger.size == season_length - 1 {
+    return if exclusive is none { :sell_all } else { :sell_all_but_exclusive }
+  }
+
   if game.ledger.is_empty() { return :other(first_advice(game)) }
 
   for id in window {
     look = game.register.editions[id].design.look
+    if look == exclusive { continue }
     if game.society.count(look, :craves) >= 5
         and not orders.has(id)
         and would_sell_cheap(game, id) {
@@ -153,7 +161,7 @@ fn tip_for(game: Game) -> Tip {
 
   for craze in crazes_in(game.history).sorted_by(craze => -craze.now()) {
     if not game.can_make(craze.look) or game.register.is_offering(craze.look) { continue }
-    if game.register.has_gown_of(:house, craze.look) { continue }
+    if game.register.has_gown_of(:house, craze.look) or craze.look == exclusive { continue }
     if game.gifts_left > 0 and game.society.count(craze.look, :nostalgic) >= 60 {
       return :revive(craze.look)
     }
@@ -166,6 +174,11 @@ fn tip_for(game: Game) -> Tip {
   }
 
   :other("Finer recipes open the doors of the Nobility and Royalty, whose admirers pay far more.")
+}
+
+fn exclusive_look(game: Game) -> Look? {
+  letter = try game.commission?.letter
+  if letter.request == :exclusive { letter.look() } else { none }
 }
 
 // No price wins a buyer who likes another gown better.

@@ -1,6 +1,7 @@
 import ./cases { Script, accepting, good_craze, good_exclusive, lucky_entrance, rose_bell }
 import ./commission { Showing }
 import ./diary { played }
+import ./game { with_exclusive }
 import ./letters { Letter, term_length }
 import ./looks { Look, all_looks }
 import ./moves { Plan }
@@ -154,9 +155,26 @@ test "an exclusive changes just the advice to sell its look, and other commissio
     }
   }
 
-  for ending in ["lower price.", "could revive it.", "nobody is selling it.", "all that you can."] {
+  for ending in ["lower price.", "nobody is selling it.", "all that you can."] {
     expect held_back.any(words => words.ends_with(ending))
   }
+}
+
+// A patron who misses her pet look craves it, and so doesn't write. That makes this too rare to
+// find.
+test "she doesn't suggest reviving an exclusive's look either" {
+  var revivals = 0
+  for seed in 0..8 {
+    game = play_season(seed, 16).game
+    for look in all_looks.filter(
+      look => advice(game).starts_with("People miss the {look.label()}.")
+    ) {
+      expect compare_advice(with_exclusive(game, look), game) is not none
+      revivals += 1
+    }
+  }
+
+  expect revivals > 0
 }
 
 fn report_after(balls: Int, take script: Script) -> Text? {
