@@ -1,5 +1,6 @@
+import random
 import test_tabs { BrowserTab, css, role }
-import ../helpers { first_edition, launch, open_season, text_of }
+import ../helpers { first_edition, game_after, launch, open_season, text_of }
 import ../rules/moves { Move }
 
 with test_tabs
@@ -29,4 +30,33 @@ test "someone who can't take a gift is named, with the reason, and can't be chos
 
   expect answer_to(tab, "Delphine").starts_with("Lady Delphine Rinsley ")
   expect tab.count(role(:option)) == 8
+}
+
+test "whatever is typed, it lists those who can take the gift, or else explains the first who can't" {
+  set_time_limit(120s)
+
+  // By now some have dropped the look, and some have a gift from this house or a rival.
+  id = game_after(launch() + [Move.open_ball, :open_ball]).register.editions.size
+  moves = launch() + [Move.open_ball, :open_ball, launch()[0], :give(id, 199)]
+  (tab, game) = (open_season(moves), game_after(moves))
+  var rng = random.new(1), queries: List<Text> = ["royalty", "Nobility", "Nobody", "ss K"]
+  for person, _ in game.register.gowns { queries.push(game.society.people[person].name) }
+  for person in rng.sample(game.society.people, 12) {
+    queries.push(person.name.cut(' ').1 else panic("she has a title and a name"))
+  }
+
+  for query in queries {
+    found = game.society.people.filter(
+      person => "{person.name} {person.rank.label}".lower_ascii().contains(query.lower_ascii())
+    )
+    takers = found.filter(person => game.refusal(:give(id, person.id)) is none)
+    answer = answer_to(tab, query)
+    expect tab.texts(css("[role=option] > span")).sorted()
+      == takers.map(person => person.name).sorted()
+    expect (answer == "Nobody by that name") == found.is_empty()
+    if takers.is_empty() and found.first() is some(first) {
+      why = game.refusal(:give(id, first.id)) else panic("she isn't a taker")
+      expect answer == "{first.name}. {why.reason}"
+    }
+  }
 }
