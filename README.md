@@ -43,6 +43,9 @@ or that lands to stop a coasting page, changes no number and leaves nothing to s
 The second half of a double click or tap does nothing to whatever the first uncovered. That's a press
 on the same spot within half a second, or one that the browser counts as the same double click.
 
+"Give one to…" lists those who can take the gift. If what you type matches only people who can't, it
+names the first of them in precedence, with the reason.
+
 ## When a gift bursts
 
 On the morning after a ball, your window lists everyone whose gift from you burst, in order of

@@ -4,7 +4,14 @@ import widgets/combobox { Combobox }
 import ../rules/city { PersonId, admirers_of }
 import ../season
 
-pub view PersonPicker(label: Str, prompt: Str, among: List<PersonId>, on.pick: PersonId) {
+// If she's being picked for a gift, `edition` is what it would come from.
+pub view PersonPicker(
+  label: Str,
+  prompt: Str,
+  among: List<PersonId>,
+  edition: Int? = none,
+  on.pick: PersonId,
+) {
   var query = ""
   live matches = among.filter(id => is_match(id, @query))
 
@@ -14,7 +21,7 @@ pub view PersonPicker(label: Str, prompt: Str, among: List<PersonId>, on.pick: P
     text={@query}
     options={@matches}
     mode={:auto_highlight}
-    no_options="Nobody by that name"
+    no_options={excuse_for(@query, edition) else "Nobody by that name"}
     popup_class="people"
     on.input={@query = value}
     on.pick={
@@ -29,6 +36,13 @@ pub view PersonPicker(label: Str, prompt: Str, among: List<PersonId>, on.pick: P
 fn is_match(id: PersonId, query: Str) -> Bool {
   person = season.game.society.people[id]
   unicode.lower("{person.name} {person.rank.label}").contains(unicode.lower(query.trim()))
+}
+
+// The first in precedence who matches, and why she can't be given a gown from the edition.
+fn excuse_for(query: Str, edition: Int?) -> Text? {
+  person = try season.game.society.people.first_where(person => is_match(person.id, query))
+  why = try season.game.refusal(:give(try edition, person.id))
+  "{person.name}. {why.reason}"
 }
 
 view PersonRow(id: PersonId) {

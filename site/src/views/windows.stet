@@ -95,6 +95,7 @@ view Trade(id: Int, edition: Edition) {
       label="Give away one {@look.label()}"
       prompt="Give one to…"
       among={@muses}
+      edition={id}
       on.pick={give_to(value)}
     />
   }
