@@ -154,6 +154,44 @@ test "on a phone, the notice of going back doesn't cover the button for the ball
   expect notice.x >= 0.0 and notice.y + notice.height <= tab.bounding_box("Open the ball").y
 }
 
+const unreadable =
+  "Your saved season couldn't be read, so this is a new city. Your first move will replace it."
+
+fn saved_opening() -> Text {
+  json.encode(Diary { seed: 1, moves: launch() + [Move.open_ball] })
+}
+
+fn open_save(text: Str) -> BrowserTab {
+  tab = open_season([])
+  tab.store(:local, "season", text, is_heard: false)
+  tab.reload()
+  tab
+}
+
+test "a save that can't be read is explained, and left alone, until her first move" {
+  save = saved_opening()
+  damaged = ["{save[..save.size - 10]}", save.replace(`"price":30`, `"price":1000`)][each(0, 1)]
+  tab = open_save(damaged)
+  for _ in 0..2 {
+    expect text_of(tab, "#purse") == "£600" and tab.is_visible(unreadable)
+    expect tab.stored(:local, "season") == damaged
+    tab.reload()
+  }
+
+  tab.click("Announce 20 gowns for £120")
+  wait(1s)
+  expect not tab.is_visible(unreadable)
+  tab.reload()
+  expect text_of(tab, "#purse") == "£480" and not tab.is_visible(unreadable)
+}
+
+test "a first visit has no notice of a lost save" {
+  tab = open_tab("/")
+  expect not tab.is_visible(unreadable)
+  tab.reload()
+  expect not tab.is_visible(unreadable)
+}
+
 test "play goes on when the browser can't save" {
   tab = open_season([])
   tab.set_storage_full(true)
