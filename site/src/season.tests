@@ -1,4 +1,5 @@
 import json
+import random
 import test_tabs { BrowserTab, css, open_tab, wait }
 import ./helpers { first_edition, launch, one_off, open_another_tab, open_season, text_of }
 import ./rules/moves { Move }
@@ -182,6 +183,49 @@ test "a save that can't be read is explained, and left alone, until her first mo
   wait(1s)
   expect not tab.is_visible(unreadable)
   tab.reload()
+  expect text_of(tab, "#purse") == "£480" and not tab.is_visible(unreadable)
+}
+
+test "no save is set aside without a word, however it's damaged" {
+  set_time_limit(120s)
+  save = saved_opening()
+  var rng = random.new(1)
+  var texts: List<Text> = [
+    "", "null", "[]", save.replace("open_ball", "open_shop"), save.replace("48", "200"),
+  ]
+  for _ in 0..4 {
+    at = rng.below(save.size)
+    texts.extend(["{save[..at]}", "{save[..at]}{save[at + 1..]}"])
+  }
+
+  for text in texts + [save] {
+    tab = open_save(text)
+    expect tab.is_visible(unreadable) == (json.try_decode<Diary>(text) is none)
+    expect tab.stored(:local, "season") == text
+    tab.close()
+  }
+}
+
+test "the notice of a lost save stays until it's dismissed, or some tab replaces the save" {
+  set_time_limit(120s)
+  ways: List<List<Text>> = [["OK"], ["Open the ball"], ["New season", "Start again"]]
+  clicks = ways[each(0..3)]
+  (tab, other) = (open_save("soap"), open_another_tab())
+  tab.click("Tulip")
+  wait(11s)
+  expect tab.is_visible(unreadable) and other.is_visible(unreadable)
+  for button in clicks { tab.click(button) }
+  wait(1s)
+  is_kept = clicks == ["OK"]
+  expect not tab.is_visible(unreadable) and other.is_visible(unreadable) == is_kept
+  expect (tab.stored(:local, "season") == "soap") == is_kept
+}
+
+test "a tab that still has her season doesn't call it a new city" {
+  tab = if each(false, true) { open_save("soap") } else { open_season([]) }
+  tab.click("Announce 20 gowns for £120")
+  tab.store(:local, "season", "suds")
+  wait(1s)
   expect text_of(tab, "#purse") == "£480" and not tab.is_visible(unreadable)
 }
 
