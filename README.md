@@ -33,6 +33,9 @@ while a question is open, a yes to it does nothing.
 A save that has a refused move opens as it stood just before the first such move, and the page says
 that it had to go back. The save itself is left alone until you make a move or undo one.
 
+A save that can't be read at all opens a new city, and is left alone until your first move. The page
+says so each time that it's loaded, until you dismiss the notice or the save is replaced.
+
 A mistyped price stays what it was before you began typing. Every slider shows the number that's in
 force, and an arrow key changes it by one, within what can be typed. A slider ends at £200 or 100
 gowns, and stretches only while its number needs more room.
@@ -209,8 +212,7 @@ piece of advice are only tested, and so is that the rest of her advice ignores c
 - Opening a diary plays every move before the first that's refused, and none from there on.
 
 Price changes in a row to one edition count as one move, so one Undo takes them all back. That's only
-tested, and so are saving the diary, reading it back and following another tab. A save that can't be
-read at all opens a new city, with no warning.
+tested, and so are saving the diary, reading it back and following another tab.
 
 Everything else is only tested: the rest of the opening position, the forecasts, other advice, the
 chart's counts, which wave is pointed at, the rivals' choices, and what the page shows. Tests play

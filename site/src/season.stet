@@ -33,7 +33,21 @@ task save_first_city {
   if @saved.found is none and not @saved.is_unreadable { @saved.set(@playthrough.diary) }
 }
 
-// A toast that has a button goes when its task stops, so this one lasts only while it's true.
+// Only the save that the page opens with leads to a new city. If another tab writes one that can't
+// be read, this one keeps the season that it has.
+var owes_explanation = @saved.is_unreadable
+
+// A toast that has a button goes when its task stops, so these two last only while they're true.
+task explain_new_city {
+  run while @saved.is_unreadable
+
+  if not @owes_explanation { return }
+  @owes_explanation = false
+  notice =
+    "Your saved season couldn't be read, so this is a new city. Your first move will replace it."
+  _ = await toasts.show_with_button(notice, "OK", kind: :warning, duration: 0s)
+}
+
 task explain_going_back {
   run while @playthrough.has_gone_back
   restart on @revision
