@@ -1,6 +1,7 @@
 import test_tabs
-import ../helpers { first_edition, launch, one_off, open_season, text_of }
+import ../helpers { first_edition, launch, one_off, open_season, rose_bell, text_of }
 import ../rules/moves { Move }
+import ../rules/player { play_season }
 
 with test_tabs
 
@@ -66,6 +67,16 @@ test "a look that has been given away is refused with the reason, and another lo
   tab.click("Azure")
   tab.click("Announce 1 gown for £44")
   expect text_of(tab, "#purse") == "£512"
+}
+
+test "before the last ball, a look that has been given away isn't promised for another" {
+  (balls_to_go, expected) =
+    each((2, barred), (1, "Someone has your gown of that look for tonight."))
+  var player = play_season(1, 20 - balls_to_go)
+  for id in player.game.register.window(:house) { player.attempt(:withdraw(id)) }
+  muse = player.game.society.muses_for(rose_bell)[0]
+  tab = open_season(player.moves + one_off(player.game.register.editions.size, muse))
+  expect text_of(tab, "#balls, #forecast") == "{balls_to_go} | {expected}"
 }
 
 test "after the ball, a look that was given away is free again" {
