@@ -1,4 +1,5 @@
 import ./looks { Look, Shape, Sheen }
+import ./player { play_season }
 import ./soap { Design, Soap }
 
 fn plan_for(shape: Shape, sheen: Sheen, size: Int = 20) -> Plan {
@@ -130,6 +131,28 @@ test "a gift bars its look in any soap or size, even if the window is full too" 
   expect game.register.window(:house).size == 3 and game.refusal(again) == :already_given
 }
 
+test "on any day, an edition that's promised for after the ball can then be announced" {
+  var player = play_season(each(0..3), 0)
+  var promises = 0
+  for _ in 0..season_length {
+    player.prepare()
+    var game = copy player.game
+    for id in game.register.window(:house) { game.play(:withdraw(id)) }
+    tomorrow = played(game, :open_ball) else panic("the season isn't over")
+    for look in all_looks {
+      move = Move.announce(plan_for(look.shape, look.sheen, size: 1))
+      why = game.refusal(move) else continue
+      if not why.reason.contains("after the ball") { continue }
+      expect tomorrow.refusal(move) is none
+      promises += 1
+    }
+
+    player.attempt(:open_ball)
+  }
+
+  expect promises >= season_length - 1
+}
+
 test "a ball's accounts have that day's recipes and editions, and no earlier day's" {
   var (game, id) = opened()
   for move in [Move.learn(:soap(:castile)), :withdraw(id), :open_ball, :open_ball] {
@@ -142,7 +165,8 @@ test "a ball's accounts have that day's recipes and editions, and no earlier day
 
 // A term's first morning, with an exclusive of this look open, whether or not anyone asked for it.
 pub fn with_exclusive(take game: Game, look: Look) -> Game {
-  patron = game.society.people.first_where(person => person.pet_look() == look) else panic("nobody loves it")
+  patron = game.society.people.first_where(person => person.pet_look() == look)
+    else panic("nobody loves it")
   letter = Letter { patron, request: :exclusive, last_ball: game.ledger.size + 4 }
   Game { ..game, commission: Commission { letter } }
 }
