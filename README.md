@@ -234,6 +234,7 @@ The look of the gowns, the letters and the ball's animation was checked only by 
   shopping that day, whoever gave it.
 - The forewoman doesn't suggest selling or reviving a look that's barred today, or gifts once there
   are none left.
+- The atelier says that a barred look can be announced after the ball, except on the last day.
 - No gown outlasts its ball. One that was bought and bursts beforehand is half refunded, rounded
   down, and isn't replaced.
 - Someone whose gift burst stays on the list if she's given an ordinary gift instead, by any house.

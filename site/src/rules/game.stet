@@ -97,6 +97,8 @@ pub fn Game.is_ruined(self) -> Bool { @cash < 0 }
 
 pub fn Game.is_over(self) -> Bool { @is_ruined() or @ledger.size >= season_length }
 
+pub fn Game.is_last_day(self) -> Bool { @ledger.size == season_length - 1 }
+
 pub fn Game.knows(self, recipe: Recipe) -> Bool { recipe.price() == 0 or @bought.has(recipe) }
 
 pub fn Game.can_make(self, look: Look) -> Bool {
@@ -154,7 +156,10 @@ fn Game.refusal_to_announce(self, plan: Plan) -> Refusal? {
     return :already_on_sale
   }
 
-  if @register.has_gown_of(:house, plan.design.look) { return :already_given }
+  if @register.has_gown_of(:house, plan.design.look) {
+    return if @is_last_day() { :given_for_last } else { :already_given }
+  }
+
   if window.size >= window_size { return :window_full }
   if plan.cost() > @cash { :too_dear } else { none }
 }

@@ -36,6 +36,7 @@ pub table Refusal | reason: Str {
   window_full     | "Your window is full. Withdraw an edition first."
   already_on_sale | "That look is already in your window."
   already_given   | "Someone has your gown of that look for tonight. You can announce it after the ball."
+  given_for_last  | "Someone has your gown of that look for tonight."
   not_on_sale     | "That edition isn't in your window."
   no_gifts_left   | "You've given all your gifts for this ball."
   already_dressed | "She already has a gown for this ball."

@@ -3,7 +3,7 @@ import ./accounts { Accounts }
 import ./briefing { first_names }
 import ./city { Person }
 import ./commission { Commission, Settlement, craze_size, exclusive_balls, exclusive_buyers }
-import ./game { Game, gifts_per_ball, season_length }
+import ./game { Game, gifts_per_ball }
 import ./looks { Look }
 import ./rivals { worth_copying }
 import ./society { Society }
@@ -143,7 +143,7 @@ fn tip_for(game: Game) -> Tip {
   window = game.register.window(:house)
   orders = game.orders().values()
   exclusive = exclusive_look(game)
-  if game.ledger.size == season_length - 1 {
+  if game.is_last_day() {
     return if exclusive is none { :sell_all } else { :sell_all_but_exclusive }
   }
 

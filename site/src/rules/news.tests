@@ -1,7 +1,7 @@
 import ./cases { Script, accepting, good_craze, good_exclusive, lucky_entrance, rose_bell }
 import ./commission { Showing }
 import ./diary { played }
-import ./game { with_exclusive }
+import ./game { season_length, with_exclusive }
 import ./letters { Letter, term_length }
 import ./looks { Look, all_looks }
 import ./moves { Plan }
