@@ -50,6 +50,9 @@ pub view Dial(
     slider.on_touchmove(touch => @finger = @finger?.after_move(touch), passive: true)
     slider.on_touchend(touch => if touch.target_touches.is_empty() { lift() })
     slider.on_touchcancel(_ => @finger = none)
+
+    // The browser has begun to scroll, which on some phones takes less movement than a tap allows.
+    slider.on_pointercancel(_ => if @finger is not none { @finger = :passing })
   }
 
   // Under a finger that isn't dragging, the knob is put straight back.
