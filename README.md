@@ -33,15 +33,17 @@ while a question is open, a yes to it does nothing.
 A save that has a refused move opens as it stood just before the first such move, and the page says
 that it had to go back. The save itself is left alone until you make a move or undo one.
 
-A save that can't be read at all opens a new city, and is left alone until your first move. The page
-says so each time that it's loaded, until you dismiss the notice or the save is replaced.
+A save that can't be read at all opens a new city, and is left alone until your first move. A notice
+says so, and stays until you dismiss it or the save is replaced. It comes back on a reload while that
+save is still there.
 
 A mistyped price stays what it was before you began typing. Every slider shows the number that's in
 force, and an arrow key changes it by one, within what can be typed. A slider ends at £200 or 100
 gowns, and stretches only while its number needs more room.
 
 A finger sets a slider by tapping it, or by dragging it sideways. One that first moves up or down,
-or that lands to stop a coasting page, changes no number and leaves nothing to save or undo.
+or that lands to stop a coasting page, changes no number and leaves nothing to save or undo. Page
+Up, Page Down, Home and End still set a slider that has the focus, and don't scroll the page.
 
 The second half of a double click or tap does nothing to whatever the first uncovered. That's a press
 on the same spot within half a second, or one that the browser counts as the same double click.
@@ -218,7 +220,9 @@ Everything else is only tested: the rest of the opening position, the forecasts,
 chart's counts, which wave is pointed at, the rivals' choices, and what the page shows. Tests play
 whole seasons and check each purchase, figure, replacement and commission against a plain model. Page
 tests play random sessions in two tabs, and read back the figures and some of both charts' pixels.
-The look of the gowns, the letters and the ball's animation was checked only by eye.
+They also swipe every slider, and double-click and double-tap what covers one, with emulated touch.
+Stopping a coasting page was checked only by hand, and the look of the gowns, the letters and the
+ball's animation only by eye.
 
 ## Where the brief was silent
 

@@ -1,5 +1,8 @@
 # Reviews
 
+The two bugs below have since been mended, and the owner has settled all six questions. README.md
+has the rules as they stand.
+
 ## 2027-01-08, second review, at 9f6e0b8
 
 **Two bugs found.** In both, a gesture that's meant for something else changes a price and saves it.
