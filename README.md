@@ -30,6 +30,9 @@ The season is saved in the browser as you play, but a crash of the browser can l
 minute of play, balls included. Anything since the last ball can be undone. If another tab plays on
 while a question is open, a yes to it does nothing.
 
+There's one known oddity: a yes to a new season can wrongly blame another tab, and do nothing, if
+you chose Play again while the question was open.
+
 A save that has a refused move opens as it stood just before the first such move, and the page says
 that it had to go back. The save itself is left alone until you make a move or undo one.
 
@@ -43,7 +46,7 @@ gowns, and stretches only while its number needs more room.
 
 A finger sets a slider by tapping it, or by dragging it sideways. One that first moves up or down,
 or that lands to stop a coasting page, changes no number and leaves nothing to save or undo. Page
-Up, Page Down, Home and End still set a slider that has the focus, and don't scroll the page.
+Up, Page Down, Home and End set a slider that has the focus, and don't scroll the page.
 
 The second half of a double click or tap does nothing to whatever the first uncovered. That's a press
 on the same spot within half a second, or one that the browser counts as the same double click.
