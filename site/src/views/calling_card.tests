@@ -112,3 +112,14 @@ test "the keyboard can find out whom she saw a gown on" {
   test_tabs.wait(1s)
   expect tab.texts(role(:tooltip)) == [society.people[sighting.wearer].name]
 }
+
+test "once the gifts are gone a card says so, unless she wouldn't take one anyway" {
+  tab = open_season(launch())
+  for (name, why) in [
+    ("Eudora Gossamer", "You've given all your gifts for this ball."),
+    ("Tabitha Frothing", "She wouldn't be seen in it."),
+  ] {
+    pick(tab, "Call on someone", name)
+    expect tab.is_disabled("Give her the Rose Bell") and text_of(tab, ".offer-gift small") == why
+  }
+}

@@ -1,4 +1,4 @@
-import test_tabs { BrowserTab, css }
+import test_tabs { BrowserTab, css, wait }
 import ../helpers { first_edition, open_season, text_of }
 import ../rules/cases { Script, azure_tulip, burst_gift, rose_bell }
 import ../rules/moves { Move }
@@ -150,4 +150,19 @@ test "the help explains it" {
   tab.click("How to play")
   expect tab.texts(css("dialog dt")).has("Send another")
   expect text_of(tab, "dialog dd").contains("The courier costs £10, but none of your 3 gifts.")
+}
+
+test "sending another brings a notice, but a gift from her card doesn't" {
+  tab = open_season(burst_gift().moves)
+  tab.click(from_window)
+  expect tab.is_visible("Lady Honoria Wisp will wear your Rose Bell tonight.")
+  wait(4s)
+  expect not tab.screen().contains("will wear")
+
+  tab.type("Call on someone", "Delphine Gossamer")
+  tab.press("enter")
+  tab.click("Give her the Rose Bell")
+  expect not tab.screen().contains("will wear")
+  expect text_of(tab, ".gift") == "She has been given Rose Bell no. 5 of 20."
+  expect text_of(tab, "#purse, #allowance") == "£410 | 1 of 3 looks · 2 gifts left"
 }

@@ -305,3 +305,14 @@ test "a second finger that brushes a slider during a swipe sets nothing" {
   tab.finger_up(finger: 2)
   expect number_on(tab, :window) == 30 and tab.is_disabled("Undo")
 }
+
+test "End, Home and Page Up set a slider that has the focus, and one Undo takes them all back" {
+  tab = open_season(launch() + [Move.open_ball])
+  for (key, expected) in [("end", 200), ("home", 1), ("pageup", 21)] {
+    tab.press_in("{field} slider", key)
+    expect number_on(tab, :window) == expected
+  }
+
+  tab.click("Undo")
+  expect number_on(tab, :window) == 30 and tab.is_disabled("Undo")
+}

@@ -91,3 +91,24 @@ test "the verdict counts the commissions kept and lost, even one that's lost at 
   expect script.ball() < 0
   expect text_of(open_season(script.moves), "#commissions") == "Commissions: 1 kept, 2 lost."
 }
+
+test "a ruined house's verdict has its figures, its look and the bailiffs" {
+  tab = open_season(launch() + List.filled(15, Move.open_ball))
+  expect text_of(tab, ".verdict :is(h2, dd)") == "The bubble has burst | −£30 | 17 | 9"
+  expect tab.texts(css(".verdict > p")) == [
+    "They'll remember you for the Rose Bell, for a week or two.",
+    "Commissions: 0 kept, 0 lost.",
+    "The rent went unpaid, and the bailiffs have taken the soap.",
+  ]
+}
+
+test "a whole season's verdict has its look, and the title that it fell short of" {
+  set_time_limit(120s)
+  tab = open_season(play_season(1, 20).moves)
+  expect text_of(tab, "#purse") == "£25,528"
+  expect tab.texts(css(".verdict > p")) == [
+    "They'll remember you for the Absinthe Bell, for a week or two.",
+    "Commissions: 0 kept, 0 lost.",
+    "£30,000 would have made you Empress of Thin Air.",
+  ]
+}

@@ -87,3 +87,9 @@ test "with no exclusive, she asks for a lower price for that look" {
   tab = open_season(dear_tulips(Script { game: Game(1) }))
   expect text_of(tab, "#advice").ends_with("Try a lower price.")
 }
+
+test "once the day's giving has begun, she recommends finer recipes" {
+  tab = open_season(launch() + [Move.open_ball, :give(first_edition(), 48)])
+  expect text_of(tab, "#advice")
+    == "Finer recipes open the doors of the Nobility and Royalty, whose admirers pay far more."
+}

@@ -1,4 +1,4 @@
-import test_tabs
+import test_tabs { css }
 import ../helpers { first_edition, launch, one_off, open_season, rose_bell, text_of }
 import ../rules/moves { Move }
 import ../rules/player { play_season }
@@ -115,4 +115,12 @@ test "trying on a locked look doesn't lose a half-written announcement" {
   expect not tab.is_visible("Edition size")
   tab.click("Tulip")
   expect tab.is_visible("Edition size") and tab.is_visible("Announce 12 gowns for £88")
+}
+
+test "each rival's editions are shown under its name, with their price and stock" {
+  tab = open_season([])
+  expect tab.texts(css(".rival :is(small, .plain, p > span)")) == [
+    "At Maison Écume", "Violet Orrery", "£152 · 68 left",
+    "At Dregs & Daughters", "Gilt Tulip", "£12 · 150 left",
+  ]
 }
