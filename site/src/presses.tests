@@ -2,20 +2,17 @@ import test_tabs { BrowserTab, css, wait }
 import ./helpers {
   first_edition, launch, open_on_phone, open_season, purse_after_ball, scroll_to, text_of,
 }
-import ./rules/cases { azure_tulip }
-import ./rules/moves { Move, Plan }
-import ./rules/soap { Design }
+import ./rules/moves { Move }
+import ./rules/script { azure_tulip, plan_for }
 
 with test_tabs
 
 const price = "Price of Rose Bell"
 const slider = "Price of Rose Bell slider"
 
-fn tulips(size: Int) -> Move {
-  :announce(Plan { design: Design { look: azure_tulip, soap: :suds }, size, price: 30 })
+fn two_editions() -> List<Move> {
+  launch() + [Move.open_ball, :announce(plan_for(20, azure_tulip))]
 }
-
-fn two_editions() -> List<Move> { launch() + [Move.open_ball, tulips(20)] }
 
 // Points at the middle of the part of the target that covers another.
 fn point_over(tab: BrowserTab, target: Str, covered: Str) {
@@ -40,7 +37,10 @@ test "a double click on a name gives her a gown, and leaves the price under the 
 // She has been asked whether to risk ruin, and the Rose Bells' slider is under Cancel.
 fn cancel_over_slider() -> BrowserTab {
   moves: List<Move> = [
-    :open_ball, :learn(:soap(:castile)), tulips(1), :reprice(first_edition(), 199),
+    :open_ball,
+    :learn(:soap(:castile)),
+    :announce(plan_for(1, azure_tulip)),
+    :reprice(first_edition(), 199),
   ]
   tab = open_on_phone(launch() + moves)
   tab.click("Open the ball")

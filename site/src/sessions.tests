@@ -7,8 +7,8 @@ import ./helpers { game_after, launch, open_another_tab, open_season, text_of }
 import ./rules/diary { Diary }
 import ./rules/game { Game }
 import ./rules/looks { Look, Shape, Sheen }
-import ./rules/moves { Move, Plan }
-import ./rules/soap { Design }
+import ./rules/moves { Move }
+import ./rules/script { plan_for }
 import ./rules/words { money }
 
 with test_tabs
@@ -83,8 +83,7 @@ fn move_for(step: Step, game: Game, edit rng: Rng) -> Move? {
   look = Look { shape: Shape.all[rng.below(2)], sheen: Sheen.all[rng.below(2)] }
   match step {
     // She keeps back some rent, and one edition to price.
-    :announce if game.cash >= 300 =>
-      Move.announce(Plan { design: Design { look, soap: :suds }, size: 20, price: 30 })
+    :announce if game.cash >= 300 => Move.announce(plan_for(20, look))
     :accept => Move.accept(try rng.choice(game.letters.map(letter => letter.patron.id)))
     :reprice => Move.reprice(try edition, 31 + rng.below(40))
     :withdraw if window.size > 1 => Move.withdraw(try edition)

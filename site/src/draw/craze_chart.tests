@@ -1,6 +1,6 @@
-import ../rules/cases { azure_tulip, rose_bell, rose_tulip }
 import ../rules/game { season_length }
 import ../rules/player { play_season }
+import ../rules/script { azure_tulip, rose_bell, rose_tulip }
 import ../rules/trends { crazes_in }
 
 // The two Rose looks share a colour, and the smaller lies wholly under the greater.

@@ -1,5 +1,6 @@
 import ./city { populate }
 import ./looks { Shape }
+import ./script { rose_bell }
 import ./soap { Design, Soap }
 
 // The proofs tie each lifetime to a throw of the dice, but can't say that the dice are fair.
@@ -30,7 +31,7 @@ test "she sees each gown once, and on at most four strangers from within a rank 
   var rng = random.new(each(1..4))
   people = populate(edit rng)
   var register = Register()
-  design = Design { look: Look { shape: :bell, sheen: :rose }, soap: :ambergris }
+  design = Design { look: rose_bell, soap: :ambergris }
   id = register.announce(:house, design, 200, 1)
   for person in people { expect register.issue(id, person.id, 0) }
 

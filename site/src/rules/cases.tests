@@ -1,48 +1,13 @@
-// Seasons in the city of seed 1 that several tests share. Each is a list of moves.
-import ./city { PersonId }
-import ./game { Game }
+// Seasons in the city of seed 1 that several tests share. Each stops on the morning of a ball.
 import ./letters { Request }
-import ./looks { Look }
-import ./moves { Move, Plan }
-import ./soap { Design }
-
-pub const azure_tulip = Look { shape: :tulip, sheen: :azure }
-pub const azure_bell = Look { shape: :bell, sheen: :azure }
-pub const rose_tulip = Look { shape: :tulip, sheen: :rose }
-pub const rose_bell = Look { shape: :bell, sheen: :rose }
-
-pub data Script { game: Game, moves: List<Move> = [] }
+import ./script { Script, azure_bell, azure_tulip, rose_bell, rose_tulip }
 
 // The first morning, once that letter has been accepted.
 pub fn accepting(request: Request) -> Script {
-  var script = Script { game: Game(1) }
+  var script = Script(1)
   script.play(:accept(script.game.letters[Int(request)].patron.id))
   script
 }
-
-pub fn Script.play(edit self, move: Move) {
-  expect @game.refusal(move) is none
-  @game.play(move)
-  @moves.push(move)
-}
-
-pub fn Script.id_of(self, name: Str) -> PersonId {
-  @game.society.people.first_where(person => person.name == name)?.id else panic("no such person")
-}
-
-pub fn Script.announce(edit self, size: Int, look: Look, price: Int = 30, gifts: List<Text> = []) {
-  id = @game.register.editions.size
-  @play(:announce(Plan { design: Design { look, soap: :suds }, size, price }))
-  for name in gifts { @play(:give(id, @id_of(name))) }
-}
-
-// Returns the purse after it.
-pub fn Script.ball(edit self) -> Int {
-  @play(:open_ball)
-  @game.cash
-}
-
-// Each of these stops on the morning of a ball.
 
 // It's kept at the fourth ball from now.
 pub fn good_exclusive() -> Script {
@@ -87,7 +52,7 @@ pub fn penniless_entrance() -> Script {
 
 // The morning after three Rose Bells were given, of which only Lady Honoria Wisp's burst.
 pub fn burst_gift(size: Int = 20) -> Script {
-  var script = Script { game: Game(1) }
+  var script = Script(1)
   script.announce(size, rose_bell, gifts: [
     "Lady Delphine Gossamer",
     "Lady Sidonie Puffett",

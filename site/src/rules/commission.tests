@@ -1,15 +1,15 @@
 import ./cases {
-  accepting, azure_bell, azure_tulip, good_craze, good_exclusive, lucky_entrance,
-  penniless_entrance, rose_bell, rose_tulip, spoiled_exclusive, Script,
+  accepting, good_craze, good_exclusive, lucky_entrance, penniless_entrance, spoiled_exclusive,
 }
 import ./game { Game }
+import ./script { Script, azure_bell, azure_tulip, rose_bell, rose_tulip }
 
 fn endings(game: Game) -> List<Ending> { game.settlements.map(settled => settled.ending) }
 
 fn showings(game: Game) -> List<Showing> { game.settlements[0].commission.showings }
 
 test "one letter can be accepted, if the purse has its bond" {
-  var script = Script { game: Game(1) }
+  var script = Script(1)
   patrons = script.game.letters.map(letter => letter.patron.id)
   expect script.game.refusal(:accept(0)) == :no_letter
 

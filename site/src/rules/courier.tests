@@ -1,11 +1,11 @@
 // Sending another gown when a gift has burst.
 import random { Rng }
-import ./cases { Script, azure_tulip, burst_gift, rose_bell }
+import ./cases { burst_gift }
 import ./city { PersonId }
 import ./game { Game }
-import ./moves { Move, Plan, Refusal }
+import ./moves { Move, Refusal }
 import ./register { Gown }
-import ./soap { Design }
+import ./script { Script, azure_tulip, plan_for, rose_bell }
 
 const honoria = 59
 const send: Move = :send_another(honoria)
@@ -123,8 +123,7 @@ test "a replacement from a withdrawn edition bars its look until the ball" {
   var script = burst_gift()
   script.play(:withdraw(bells()))
   script.play(send)
-  plan = Plan { design: Design { look: rose_bell, soap: :suds }, size: 5, price: 30 }
-  expect script.game.refusal(:announce(plan)) == :already_given
+  expect script.game.refusal(:announce(plan_for(5, rose_bell))) == :already_given
 }
 
 test "a ruined house has nobody to make it up to" {
@@ -186,10 +185,9 @@ fn Model.attempt(edit self, move: Move) {
 // Small editions of two looks, so that they often run out or meet an older one.
 fn careless_move(model: Model, edit rng: Rng) -> Move? {
   edition = rng.choice(model.game.register.window(:house))
-  design = Design { look: [rose_bell, azure_tulip][rng.below(2)], soap: :suds }
+  look = [rose_bell, azure_tulip][rng.below(2)]
   match rng.below(10) {
-    0 | 1 if model.game.cash > 200 =>
-      Move.announce(Plan { design, size: 2 + rng.below(12), price: 45 })
+    0 | 1 if model.game.cash > 200 => Move.announce(plan_for(2 + rng.below(12), look, price: 45))
     2 => Move.withdraw(try edition)
     3 => Move.give(try edition, try rng.choice(model.owed.keys()))
     4..=7 => Move.give(try edition, 26 + rng.below(120))

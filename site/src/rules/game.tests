@@ -1,15 +1,13 @@
-import ./looks { Look, Shape, Sheen }
-import ./player { play_season }
+import ./looks { Look }
+import ./player { play_morning }
+import ./script { Script, azure_bell, azure_tulip, plan_for, rose_bell, rose_tulip }
 import ./soap { Design, Soap }
 
-fn plan_for(shape: Shape, sheen: Sheen, size: Int = 20) -> Plan {
-  Plan { design: Design { look: Look { shape, sheen }, soap: :suds }, size, price: 31 }
-}
-
-// A new game with one edition in its window, and that edition's id.
+// A new game with one edition in its window, and that edition's id. Its price is odd, so that a
+// refund has to be rounded.
 fn opened() -> (Game, Int) {
   var game = Game(1)
-  game.play(:announce(plan_for(:bell, :rose)))
+  game.play(:announce(plan_for(20, rose_bell, price: 31)))
   id = game.register.window(:house)[0]
   (game, id)
 }
@@ -17,27 +15,28 @@ fn opened() -> (Game, Int) {
 test "an edition costs a wand and all of its soap" {
   (game, _) = opened()
   expect game.cash == 600 - 40 - 20 * 4
-  expect game.refusal(:announce(plan_for(:tulip, :rose, size: 110))) is none
-  expect game.refusal(:announce(plan_for(:tulip, :rose, size: 111))) == :too_dear
+  expect game.refusal(:announce(plan_for(110, rose_tulip))) is none
+  expect game.refusal(:announce(plan_for(111, rose_tulip))) == :too_dear
 }
 
 test "a recipe is paid for once, and unlocks its shape" {
   var game = Game(1)
-  expect game.refusal(:announce(plan_for(:mermaid, :rose))) == :unknown_recipe
+  mermaids = plan_for(20, Look { shape: :mermaid, sheen: :rose })
+  expect game.refusal(:announce(mermaids)) == :unknown_recipe
   expect game.refusal(:learn(:shape(:froth))) == :too_dear
   for _ in 0..2 { game.play(:learn(:shape(:mermaid))) }
   expect game.cash == 300
-  expect game.refusal(:announce(plan_for(:mermaid, :rose))) is none
+  expect game.refusal(:announce(mermaids)) is none
 }
 
 test "the window holds three different looks" {
   var (game, first) = opened()
-  expect game.refusal(:announce(plan_for(:bell, :rose))) == :already_on_sale
-  game.play(:announce(plan_for(:bell, :azure)))
-  game.play(:announce(plan_for(:tulip, :rose)))
-  expect game.refusal(:announce(plan_for(:tulip, :azure))) == :window_full
+  expect game.refusal(:announce(plan_for(20, rose_bell))) == :already_on_sale
+  game.play(:announce(plan_for(20, azure_bell)))
+  game.play(:announce(plan_for(20, rose_tulip)))
+  expect game.refusal(:announce(plan_for(20, azure_tulip))) == :window_full
   game.play(:withdraw(first))
-  expect game.refusal(:announce(plan_for(:tulip, :azure))) is none
+  expect game.refusal(:announce(plan_for(20, azure_tulip))) is none
   expect game.refusal(:reprice(first, 5)) == :not_on_sale
 }
 
@@ -78,7 +77,7 @@ test "ruin is risked unless the rent is safe even if every gown bursts" {
   var (game, id) = opened()
   for person in [48, 52, 59] { game.play(:give(id, person)) }
   game.play(:open_ball)
-  game.play(:announce(plan_for(:tulip, :azure, size: 95)))
+  game.play(:announce(plan_for(95, azure_tulip)))
   expect game.cash == 0
 
   // Seventeen gowns will be sold. After a refund, £7 leaves £4 and £6 leaves £3.
@@ -105,7 +104,7 @@ test "no ball leaves its dice for the next one to throw again" {
 test "two ladies can't each have Rose Bell no. 1 of 1 for one ball" {
   var game = Game(1)
   for person in [48, 52] {
-    game.play(:announce(plan_for(:bell, :rose, size: 1)))
+    game.play(:announce(plan_for(1, rose_bell)))
     game.play(:give(game.register.editions.size - 1, person))
   }
 
@@ -116,38 +115,39 @@ test "two ladies can't each have Rose Bell no. 1 of 1 for one ball" {
 test "a gift bars its look in any soap or size, even if the window is full too" {
   var game = Game(1)
   game.play(:learn(:soap(:castile)))
-  game.play(:announce(plan_for(:bell, :rose, size: 2)))
+  game.play(:announce(plan_for(2, rose_bell)))
   id = game.register.editions.size - 1
   game.play(:give(id, 48))
-  design = Design { look: Look { shape: :bell, sheen: :rose }, soap: each(Soap.suds, Soap.castile) }
+  design = Design { look: rose_bell, soap: each(Soap.suds, Soap.castile) }
   again = Move.announce(Plan { design, size: each(1, 200), price: 30 })
   expect game.refusal(again) == :already_on_sale
   game.play(:withdraw(id))
   expect game.refusal(again) == :already_given
 
-  game.play(:announce(plan_for(:bell, :azure, size: 1)))
-  game.play(:announce(plan_for(:tulip, :rose, size: 1)))
-  game.play(:announce(plan_for(:tulip, :azure, size: 1)))
+  game.play(:announce(plan_for(1, azure_bell)))
+  game.play(:announce(plan_for(1, rose_tulip)))
+  game.play(:announce(plan_for(1, azure_tulip)))
   expect game.register.window(:house).size == 3 and game.refusal(again) == :already_given
 }
 
 test "on any day, an edition that's promised for after the ball can then be announced" {
-  var player = play_season(each(0..3), 0)
+  var script = Script(each(0..3))
   var promises = 0
   for _ in 0..season_length {
-    player.prepare()
-    var game = copy player.game
-    for id in game.register.window(:house) { game.play(:withdraw(id)) }
+    play_morning(edit script)
+    var emptied = copy script
+    emptied.empty_window()
+    game = emptied.game
     tomorrow = played(game, :open_ball) else panic("the season isn't over")
     for look in all_looks {
-      move = Move.announce(plan_for(look.shape, look.sheen, size: 1))
+      move = Move.announce(plan_for(1, look))
       why = game.refusal(move) else continue
       if not why.reason.contains("after the ball") { continue }
       expect tomorrow.refusal(move) is none
       promises += 1
     }
 
-    player.attempt(:open_ball)
+    script.attempt(:open_ball)
   }
 
   expect promises >= season_length - 1

@@ -1,8 +1,7 @@
 import ./city { PersonId }
 import ./game { season_length }
-import ./moves { Plan }
-import ./player { Player }
-import ./soap { Design }
+import ./player { play_day }
+import ./script { Script, plan_for, rose_bell }
 
 fn summaries(game: Game) -> List<Text> {
   game.letters.map(letter => {
@@ -19,9 +18,8 @@ test "the first morning's letters stay as they came, whatever is spent, until th
   ]
   expect summaries(game) == first and game.letters.all(letter => letter.last_ball == 4)
 
-  design = Design { look: Look { shape: :bell, sheen: :rose }, soap: :suds }
   game.play(:learn(:soap(:castile)))
-  game.play(:announce(Plan { design, size: 28, price: 30 }))
+  game.play(:announce(plan_for(28, rose_bell)))
   expect game.cash == 98 and summaries(game) == first
   game.play(:open_ball)
   expect game.letters.is_empty()
@@ -29,9 +27,8 @@ test "the first morning's letters stay as they came, whatever is spent, until th
 
 test "a look that takes exactly half the purse is still asked for" {
   var game = Game(1)
-  design = Design { look: Look { shape: :bell, sheen: :rose }, soap: :suds }
   size = each(30, 31)
-  game.play(:announce(Plan { design, size, price: 999 }))
+  game.play(:announce(plan_for(size, rose_bell, price: 999)))
   for _ in 0..4 { game.play(:open_ball) }
   expect (game.cash, game.letters.size) == if size == 30 { (200, 2) } else { (196, 0) }
 }
@@ -62,19 +59,18 @@ fn plain_writers(game: Game, past: [PersonId]) -> List<Person> {
 }
 
 test "through a season, letters come just on a term's first morning, from the right people" {
-  var player = Player { game: Game(each(1..=4)) }
+  var script = Script(each(1..=4))
   var past = List<PersonId>()
   for held in 0..=season_length {
-    writers = if held is 0 | 4 | 8 | 12 | 16 { plain_writers(player.game, past) } else { [] }
-    expect player.game.letters.map(letter => letter.patron) == writers
-    for at, letter in player.game.letters {
+    writers = if held is 0 | 4 | 8 | 12 | 16 { plain_writers(script.game, past) } else { [] }
+    expect script.game.letters.map(letter => letter.patron) == writers
+    for at, letter in script.game.letters {
       expect letter.request == [Request.exclusive, :craze, :entrance][at]
       expect letter.last_ball == held + 4
       past.push(letter.patron.id)
     }
 
-    player.prepare()
-    player.attempt(:open_ball)
+    play_day(edit script)
   }
 
   expect past.size > 9

@@ -1,10 +1,10 @@
-import ./looks { Look }
+import ./script { azure_bell, rose_bell, rose_tulip }
 import ./soap { Design }
 import ./taste { Sighting }
 
-const adored = Design { look: Look { shape: :bell, sheen: :rose }, soap: :suds }
-const liked = Design { look: Look { shape: :tulip, sheen: :rose }, soap: :suds }
-const unseen = Design { look: Look { shape: :bell, sheen: :azure }, soap: :suds }
+const adored = Design { look: rose_bell, soap: :suds }
+const liked = Design { look: rose_tulip, soap: :suds }
+const unseen = Design { look: azure_bell, soap: :suds }
 
 const lady = Person {
   id: 0,

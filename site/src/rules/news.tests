@@ -1,18 +1,15 @@
-import ./cases { Script, accepting, good_craze, good_exclusive, lucky_entrance, rose_bell }
+import ./cases { accepting, good_craze, good_exclusive, lucky_entrance }
 import ./commission { Showing }
 import ./diary { played }
 import ./game { season_length, with_exclusive }
 import ./letters { Letter, term_length }
 import ./looks { Look, all_looks }
 import ./moves { Plan }
-import ./player { play_season }
-import ./soap { Design }
+import ./player { play_day, play_morning, play_season }
+import ./script { Script, plan_for, rose_bell }
 
 fn headline(before: Int, now: Int, is_remembered: Bool = false) -> Text? {
-  headline_for(
-    Craze { look: Look { shape: :bell, sheen: :rose }, counts: [9, before, now] },
-    is_remembered,
-  )
+  headline_for(Craze { look: rose_bell, counts: [9, before, now] }, is_remembered)
 }
 
 test "a headline fits the way that a craze is going" {
@@ -28,23 +25,22 @@ test "a headline fits the way that a craze is going" {
 
 test "the forewoman doesn't ask for a price below £1" {
   // Everyone who craves her Gilt Bell that day likes another gown better.
-  var player = play_season(500_260, 14)
-  player.prepare()
-  for id in player.game.register.window(:house) { player.attempt(:reprice(id, 1)) }
-  expect not advice(player.game).ends_with("Try a lower price.")
+  var script = play_season(500_260, 14)
+  play_morning(edit script)
+  for id in script.game.register.window(:house) { script.attempt(:reprice(id, 1)) }
+  expect not advice(script.game).ends_with("Try a lower price.")
 }
 
 test "she advises a lower price for a craved look just when one would sell it" {
-  var player = play_season(each(0..4), 0)
+  var script = Script(each(0..4))
   var advised = 0
   for _ in 0..season_length - 2 {
-    player.prepare()
-    player.attempt(:open_ball)
-    for id in player.game.register.window(:house) { player.attempt(:withdraw(id)) }
-    for look in all_looks.filter(look => player.game.society.count(look, :craves) >= 5) {
-      plan = Plan { design: Design { look, soap: :suds }, size: 20, price: 999 }
-      if player.game.refusal(:announce(plan)) is not none { continue }
-      var game = copy player.game
+    play_day(edit script)
+    script.empty_window()
+    for look in all_looks.filter(look => script.game.society.count(look, :craves) >= 5) {
+      plan = plan_for(20, look, price: 999)
+      if script.game.refusal(:announce(plan)) is not none { continue }
+      var game = copy script.game
       game.play(:announce(plan))
       is_advised = advice(game).ends_with("Try a lower price.")
       advised += Int(is_advised)
@@ -59,14 +55,10 @@ test "she advises a lower price for a craved look just when one would sell it" {
 }
 
 test "she doesn't suggest gifts when there are none left" {
-  var player = play_season(5, 18)
-  player.prepare()
-  expect player.game.gifts_left == 0
-  expect not advice(player.game).ends_with("A few gifts could revive it.")
-}
-
-fn plan_for(look: Look, size: Int) -> Plan {
-  Plan { design: Design { look, soap: :suds }, size, price: 30 }
+  var script = play_season(5, 18)
+  play_morning(edit script)
+  expect script.game.gifts_left == 0
+  expect not advice(script.game).ends_with("A few gifts could revive it.")
 }
 
 fn after_giving_away(plan: Plan, take game: Game) -> Game {
@@ -78,19 +70,18 @@ fn after_giving_away(plan: Plan, take game: Game) -> Game {
 
 test "whatever has been given away, she suggests only what can still be done" {
   set_time_limit(120s)
-  var player = play_season(5, 0)
+  var script = Script(5)
   var heard = List<Text>()
   for _ in 0..season_length - 2 {
-    player.prepare()
-    player.attempt(:open_ball)
-    for id in player.game.register.window(:house) { player.attempt(:withdraw(id)) }
-    for given in all_looks.filter(look => player.game.can_make(look)) {
+    play_day(edit script)
+    script.empty_window()
+    for given in all_looks.filter(look => script.game.can_make(look)) {
       for size in 1..=gifts_per_ball {
-        game = after_giving_away(plan_for(given, size), player.game)
+        game = after_giving_away(plan_for(size, given), script.game)
         words = advice(game)
         expect game.gifts_left > 0 or not words.contains("gifts")
         for named in all_looks.filter(look => words.contains(look.label())) {
-          expect game.refusal(:announce(plan_for(named, 1))) is none
+          expect game.refusal(:announce(plan_for(1, named))) is none
         }
 
         heard.push(words)
@@ -121,15 +112,16 @@ fn compare_advice(engaged: Game, plain: Game) -> Text? {
 
 // Plays a letter's term with the look too dear to sell, and asks for advice with and without it on
 // sale. Returns all the advice that was held back.
-fn advice_held_back(letter: Letter, take plain: Game) -> List<Text> {
-  for id in plain.register.window(:house) { plain.play(:withdraw(id)) }
+fn advice_held_back(letter: Letter, take script: Script) -> List<Text> {
+  script.empty_window()
+  var plain = script.game
   for recipe in plain.recipes_lacked(letter.look()) { plain.play(:learn(recipe)) }
   var engaged = copy plain, held_back = List<Text?>()
   engaged.play(:accept(letter.patron.id))
   held_back.push(compare_advice(engaged, plain))
 
   id = plain.register.editions.size
-  plan = Plan { ..plan_for(letter.look(), 5), price: 999 }
+  plan = plan_for(5, letter.look(), price: 999)
   (engaged, plain) = (after_giving_away(plan, engaged), after_giving_away(plan, plain))
   for _ in 1..term_length {
     engaged.play(:open_ball)
@@ -147,11 +139,10 @@ test "an exclusive changes just the advice to sell its look, and other commissio
   set_time_limit(120s)
   var held_back = List<Text>()
   for seed in 0..4 {
-    var player = play_season(seed, 0)
+    var script = Script(seed)
     for _ in 0..season_length {
-      for letter in player.game.letters { held_back.append(advice_held_back(letter, player.game)) }
-      player.prepare()
-      player.attempt(:open_ball)
+      for letter in script.game.letters { held_back.append(advice_held_back(letter, script)) }
+      play_day(edit script)
     }
   }
 

@@ -1,6 +1,6 @@
-import ./looks { Look }
+import ./script { rose_bell }
 
-const design = Design { look: Look { shape: :bell, sheen: :rose }, soap: :suds }
+const design = Design { look: rose_bell, soap: :suds }
 
 test "gifts and sales are numbered together, and stop at the announced size" {
   var register = Register()

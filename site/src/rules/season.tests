@@ -5,7 +5,8 @@ import ./diary { Diary }
 import ./game { Game, season_length }
 import ./looks { all_looks }
 import ./moves { Move }
-import ./player { Player, play_season }
+import ./player { play_morning, play_season }
+import ./script { Script }
 
 // Whether a count reaches a craze, loses three quarters of it, and then comes back a little.
 fn rises_falls_and_returns(counts: [Int]) -> Bool {
@@ -54,10 +55,10 @@ test "a rival's edition isn't the player's to change" {
 }
 
 test "a season follows from its seed and its moves" {
-  player = play_season(4, 5)
+  script = play_season(4, 5)
   var again = Game(4)
-  for move in player.moves { again.play(move) }
-  expect again.cash == player.game.cash and again.history == player.game.history
+  for move in script.moves { again.play(move) }
+  expect again.cash == script.game.cash and again.history == script.game.history
 }
 
 // If this fails, then seasons that people have already saved will load differently.
@@ -88,11 +89,11 @@ test "a season that was saved before gifts could be replaced plays out as it did
 }
 
 // The sensible player's moves, and then some careless ones.
-fn muddle(edit player: Player, edit rng: random.Rng) {
-  player.prepare()
+fn muddle(edit script: Script, edit rng: random.Rng) {
+  play_morning(edit script)
   for _ in 0..3 {
-    id = player.game.register.editions.size - rng.below(5)
-    player.attempt(match rng.below(4) {
+    id = script.game.register.editions.size - rng.below(5)
+    script.attempt(match rng.below(4) {
       0 => Move.withdraw(id)
       1 => Move.give(id, rng.below(200))
       else => Move.reprice(id, 1 + rng.below(90))
@@ -154,16 +155,16 @@ fn check_figures(before: Game, after: Game) {
 test "in muddled seasons, everyone shops by the rule and sees her idols' gowns" {
   seed = each(10..14)
   var rng = random.new(seed)
-  var player = Player { game: Game(seed) }
-  while not player.game.is_over() {
-    muddle(edit player, edit rng)
-    before = copy player.game
-    player.attempt(:open_ball)
-    check_shopping(before, player.game)
-    check_figures(before, player.game)
-    expect before.risks_ruin() or not player.game.is_ruined()
+  var script = Script(seed)
+  while not script.game.is_over() {
+    muddle(edit script, edit rng)
+    before = copy script.game
+    script.attempt(:open_ball)
+    check_shopping(before, script.game)
+    check_figures(before, script.game)
+    expect before.risks_ruin() or not script.game.is_ruined()
 
-    ball = player.game.society.last_ball
+    ball = script.game.society.last_ball
     for person in before.society.people {
       for idol in person.idols {
         expect ball.sightings[person.id].first_where(seen => seen.wearer == idol)?.look

@@ -1,7 +1,7 @@
-const rose_bell = Look { shape: :bell, sheen: :rose }
-const azure_tulip = Look { shape: :tulip, sheen: :azure }
+import ./script { azure_tulip, rose_bell }
 
-// Neither of those looks is a pet of hers, so she starts out indifferent to both.
+// Neither the Rose Bell nor the Azure Tulip is a pet of hers, so she starts out indifferent to
+// both.
 const lady = Person {
   id: 30,
   name: "Lady Vane",

@@ -4,28 +4,29 @@ import ./commission { Ending }
 import ./game { Game, season_length }
 import ./letters { Letter, Request }
 import ./moves { Plan }
-import ./player { Player }
+import ./player { play_day }
+import ./script { Script }
 import ./soap { Design, Soap }
 
 // A rough try at a letter: a fresh edition each morning, and gifts while few crave it.
-fn chase(letter: Letter, edit player: Player, edit rng: Rng) {
+fn chase(letter: Letter, edit script: Script, edit rng: Rng) {
   look = letter.look()
-  for id in player.game.register.window(:house) { player.attempt(:withdraw(id)) }
-  for recipe in player.game.recipes_lacked(look) { player.attempt(:learn(recipe)) }
-  soap = Soap.all.last_where(soap => player.game.knows(:soap(soap))) else return
+  script.empty_window()
+  for recipe in script.game.recipes_lacked(look) { script.attempt(:learn(recipe)) }
+  soap = Soap.all.last_where(soap => script.game.knows(:soap(soap))) else return
   (size, price) = match letter.request {
     :exclusive => (4 + rng.below(5), letter.patron.rank.least_means - rng.below(2) * 20)
     :craze => (20 + rng.below(30), 20)
     :entrance => (1 + rng.below(2), letter.patron.means)
   }
 
-  id = player.game.register.editions.size
-  player.attempt(:announce(Plan { design: Design { look, soap }, size, price }))
+  id = script.game.register.editions.size
+  script.attempt(:announce(Plan { design: Design { look, soap }, size, price }))
   if letter.request == :entrance {
-    if player.game.society.mood(letter.patron.id, look) == :craves { return }
-    player.attempt(:give(id, letter.patron.idols[rng.below(2)]))
-  } else if player.game.society.count(look, :craves) < 10 {
-    for muse in player.game.society.muses_for(look) { player.attempt(:give(id, muse)) }
+    if script.game.society.mood(letter.patron.id, look) == :craves { return }
+    script.attempt(:give(id, letter.patron.idols[rng.below(2)]))
+  } else if script.game.society.count(look, :craves) < 10 {
+    for muse in script.game.society.muses_for(look) { script.attempt(:give(id, muse)) }
   }
 }
 
@@ -76,19 +77,19 @@ fn check_forecast(letter: Letter, morning: Game, after: Game) {
 
 // Plays until the commission is settled, beside a twin who makes the same moves without it.
 fn try_letter(letter: Letter, start: Game, edit rng: Rng) -> Ending {
-  var player = Player { game: start }, twin = copy start
-  player.game.play(:accept(letter.patron.id))
+  var script = Script { game: start }, twin = copy start
+  script.game.play(:accept(letter.patron.id))
   var nights = List<(Game, Game)>()
   loop {
-    player.moves.clear()
-    chase(letter, edit player, edit rng)
-    morning = copy player.game
-    player.attempt(:open_ball)
-    check_forecast(letter, morning, player.game)
-    nights.push((morning, player.game))
-    for move in player.moves { twin.play(move) }
+    script.moves.clear()
+    chase(letter, edit script, edit rng)
+    morning = copy script.game
+    script.attempt(:open_ball)
+    check_forecast(letter, morning, script.game)
+    nights.push((morning, script.game))
+    for move in script.moves { twin.play(move) }
 
-    game = player.game
+    game = script.game
     ending = plain_ending(letter, nights)
     expect (game.commission is none) == (ending is not none)
     expect game.settlements.last()?.ending == ending
@@ -113,14 +114,13 @@ test "every letter of a season is settled by its terms, and changes nothing but 
   var seen = Set<(Request, Ending)>()
   for seed in 1..=5 {
     var rng = random.new(seed)
-    var player = Player { game: Game(seed) }
+    var script = Script(seed)
     for _ in 0..season_length {
-      for letter in player.game.letters {
-        seen.add((letter.request, try_letter(letter, player.game, edit rng)))
+      for letter in script.game.letters {
+        seen.add((letter.request, try_letter(letter, script.game, edit rng)))
       }
 
-      player.prepare()
-      player.attempt(:open_ball)
+      play_day(edit script)
     }
   }
 

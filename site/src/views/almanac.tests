@@ -1,7 +1,8 @@
 import test_tabs { BrowserTab, css, wait }
-import ../helpers { game_after, launch, open_season, rose_bell, text_of }
+import ../helpers { game_after, launch, open_season, text_of }
 import ../rules/cases { good_exclusive }
 import ../rules/moves { Move }
+import ../rules/script { rose_bell }
 
 with test_tabs
 

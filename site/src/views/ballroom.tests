@@ -1,9 +1,10 @@
 import test_tabs { BrowserTab, TestColor, css, wait }
 import ../draw/seating { spots }
-import ../helpers { game_after, launch, open_season, rose_bell }
+import ../helpers { game_after, launch, open_season }
 import ../rules/cases { accepting }
 import ../rules/looks { Look }
 import ../rules/moves { Move }
+import ../rules/script { rose_bell }
 
 with test_tabs
 

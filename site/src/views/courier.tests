@@ -1,7 +1,8 @@
 import test_tabs { BrowserTab, css, wait }
 import ../helpers { first_edition, open_season, text_of }
-import ../rules/cases { Script, azure_tulip, burst_gift, rose_bell }
+import ../rules/cases { burst_gift }
 import ../rules/moves { Move }
+import ../rules/script { Script, azure_tulip, rose_bell }
 
 with test_tabs
 

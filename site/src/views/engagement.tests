@@ -1,9 +1,8 @@
 import test_tabs { BrowserTab, css }
 import ../helpers { first_edition, open_season, text_of }
-import ../rules/cases {
-  accepting, azure_bell, good_craze, good_exclusive, lucky_entrance, spoiled_exclusive,
-}
+import ../rules/cases { accepting, good_craze, good_exclusive, lucky_entrance, spoiled_exclusive }
 import ../rules/moves { Move }
+import ../rules/script { azure_bell }
 
 with test_tabs
 

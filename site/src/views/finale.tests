@@ -1,26 +1,27 @@
 import test_tabs { css }
 import ../helpers { launch, open_season, text_of }
-import ../rules/cases { lucky_entrance, rose_bell }
+import ../rules/cases { lucky_entrance }
 import ../rules/moves { Move }
 import ../rules/player { play_season }
+import ../rules/script { rose_bell }
 
 with test_tabs
 
 test "the twentieth ball ends the season with a verdict, and another can be played" {
   set_time_limit(120s)
-  player = play_season(1, 20)
-  tab = open_season(player.moves[..player.moves.size - 1])
+  script = play_season(1, 20)
+  tab = open_season(script.moves[..script.moves.size - 1])
   tab.click("Gilt")
   expect text_of(tab, "#advice").starts_with("Tonight is the last ball.")
   tab.click("Open the ball")
   tab.click("Skip to morning")
 
-  made = player.game.register.editions
+  made = script.game.register.editions
     .filter(edition => edition.maker == :house)
     .sum(edition => edition.owners.size)
-  sold = made - player.moves.count(move => move is :give(_, _))
-  expect text_of(tab, ".verdict dd").starts_with("£{player.game.cash.with_commas()} | {sold} | ")
-  expect 20_000 <= player.game.cash < 30_000
+  sold = made - script.moves.count(move => move is :give(_, _))
+  expect text_of(tab, ".verdict dd").starts_with("£{script.game.cash.with_commas()} | {sold} | ")
+  expect 20_000 <= script.game.cash < 30_000
   expect text_of(tab, ".verdict h2") == "Couturier to the Crown"
 
   tab.click("Play again")
@@ -48,27 +49,27 @@ test "a closed house's window shows its stock, and foretells no sales" {
 
 test "once the season is over, the window counts no gifts and asks for no edition" {
   set_time_limit(120s)
-  var player = play_season(1, each(0, 19))
-  for id in player.game.register.window(:house) { player.attempt(:withdraw(id)) }
-  while not player.game.is_over() { player.attempt(:open_ball) }
+  var script = play_season(1, each(0, 19))
+  script.empty_window()
+  while not script.game.is_over() { script.attempt(:open_ball) }
 
-  eve = open_season(player.moves[..player.moves.size - 1])
+  eve = open_season(script.moves[..script.moves.size - 1])
   expect text_of(eve, "#allowance, .bare")
     == "0 of 3 looks · 3 gifts left | Nothing is on sale. Announce an edition from the atelier."
 
-  tab = open_season(player.moves)
+  tab = open_season(script.moves)
   tab.click("Look around")
   expect text_of(tab, "#allowance, .bare") == "0 of 3 looks | Nothing is on sale."
 }
 
 test "however a season ends, the only controls left are for looking around" {
   set_time_limit(120s)
-  var player = play_season(1, each(0, 19))
-  for id in player.game.register.window(:house) { player.attempt(:withdraw(id)) }
-  player.attempt(launch()[0])
-  while not player.game.is_over() { player.attempt(:open_ball) }
+  var script = play_season(1, each(0, 19))
+  script.empty_window()
+  script.attempt(launch()[0])
+  while not script.game.is_over() { script.attempt(:open_ball) }
 
-  tab = open_season(player.moves)
+  tab = open_season(script.moves)
   tab.click("Look around")
   tab.press_in(css("#ballroom"), "left")
   expect tab.count(css(".offer")) == 1 and tab.count(css("#card")) == 1

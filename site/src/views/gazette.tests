@@ -1,8 +1,8 @@
 import test_tabs
 import ../helpers { first_edition, launch, open_season, purse_after_ball, text_of }
-import ../rules/cases { Script, accepting, azure_tulip, good_exclusive, spoiled_exclusive }
-import ../rules/game { Game }
+import ../rules/cases { accepting, good_exclusive, spoiled_exclusive }
 import ../rules/moves { Move }
+import ../rules/script { Script, azure_tulip }
 
 with test_tabs
 
@@ -84,7 +84,7 @@ test "the forewoman doesn't urge the sale of an exclusive's look until it's lost
 }
 
 test "with no exclusive, she asks for a lower price for that look" {
-  tab = open_season(dear_tulips(Script { game: Game(1) }))
+  tab = open_season(dear_tulips(Script(1)))
   expect text_of(tab, "#advice").ends_with("Try a lower price.")
 }
 

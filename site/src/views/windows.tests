@@ -1,7 +1,8 @@
 import test_tabs { css }
-import ../helpers { first_edition, launch, one_off, open_season, rose_bell, text_of }
+import ../helpers { first_edition, launch, one_off, open_season, text_of }
 import ../rules/moves { Move }
 import ../rules/player { play_season }
+import ../rules/script { rose_bell }
 
 with test_tabs
 
@@ -72,10 +73,10 @@ test "a look that has been given away is refused with the reason, and another lo
 test "before the last ball, a look that has been given away isn't promised for another" {
   (balls_to_go, expected) =
     each((2, barred), (1, "Someone has your gown of that look for tonight."))
-  var player = play_season(1, 20 - balls_to_go)
-  for id in player.game.register.window(:house) { player.attempt(:withdraw(id)) }
-  muse = player.game.society.muses_for(rose_bell)[0]
-  tab = open_season(player.moves + one_off(player.game.register.editions.size, muse))
+  var script = play_season(1, 20 - balls_to_go)
+  script.empty_window()
+  muse = script.game.society.muses_for(rose_bell)[0]
+  tab = open_season(script.moves + one_off(script.game.register.editions.size, muse))
   expect text_of(tab, "#balls, #forecast") == "{balls_to_go} | {expected}"
 }
 
