@@ -1,6 +1,6 @@
 import test_tabs { css, open_tab }
-import ./helpers { launch, open_season }
-import ./rules/moves { Move }
+import ./helpers { open_season }
+import ./rules/cases { bells_given, opening }
 
 with test_tabs
 
@@ -27,7 +27,7 @@ test "choosing a look makes the chart follow it" {
 }
 
 test "the page fits a phone, a tablet and a small laptop" {
-  tab = open_season(launch())
+  tab = open_season(bells_given().moves)
   tab.click("Looks")
   for width in [360, 768, 1130] {
     tab.resize(width, 800)
@@ -36,7 +36,7 @@ test "the page fits a phone, a tablet and a small laptop" {
 }
 
 test "every tooltip is on something that takes the keyboard's focus" {
-  tab = open_season(launch() + [Move.open_ball])
+  tab = open_season(opening().moves)
   tab.type("Call on someone", "Delphine Gossamer")
   tab.press("enter")
   expect tab.count(css("#card [data-tip]")) > 0
@@ -48,7 +48,7 @@ test "every tooltip is on something that takes the keyboard's focus" {
 
 test "random clicks, keys and reloads break nothing" {
   set_time_limit(180s)
-  tab = open_season(launch())
+  tab = open_season(bells_given().moves)
   tab.run_random_steps(60)
   expect tab.count(css("#purse")) == 1
 }

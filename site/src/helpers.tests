@@ -1,9 +1,7 @@
 import json
 import test_tabs { BrowserTab, css, open_blank_tab }
 import ./rules/diary { Diary }
-import ./rules/game { Game }
 import ./rules/moves { Move }
-import ./rules/script { plan_for, rose_bell }
 
 // Opens the page on the city of seed 1, after these moves.
 pub fn open_season(moves: List<Move>) -> BrowserTab { load(blank_tab(), moves) }
@@ -50,20 +48,3 @@ pub fn purse_after_ball(tab: BrowserTab) -> Text {
   for button in ["Open the ball", "Skip to morning"] { tab.click(button) }
   text_of(tab, "#purse")
 }
-
-// The id that the house's first edition gets, after those of its rivals.
-pub fn first_edition() -> Int { Game(1).register.editions.size }
-
-// Announces 20 Rose Bells at £30, and gives one each to the three most admired of the gentry.
-pub fn launch() -> List<Move> {
-  plan = plan_for(20, rose_bell)
-  id = first_edition()
-  [Move.announce(plan)] + Game(1).society.muses_for(rose_bell)[..3].map(muse => Move.give(id, muse))
-}
-
-// Announces 1 Rose Bell, which gets this id, and gives it away.
-pub fn one_off(id: Int, person: Int) -> List<Move> {
-  [:announce(plan_for(1, rose_bell)), :give(id, person)]
-}
-
-pub fn game_after(moves: List<Move>) -> Game { Diary { seed: 1, moves }.replay().game }

@@ -1,7 +1,6 @@
 import test_tabs { BrowserTab, css, wait }
-import ./helpers {
-  first_edition, launch, open_on_phone, open_season, purse_after_ball, scroll_to, text_of,
-}
+import ./helpers { open_on_phone, open_season, purse_after_ball, scroll_to, text_of }
+import ./rules/cases { bells_given, first_edition, opening }
 import ./rules/moves { Move }
 import ./rules/script { azure_tulip, plan_for }
 
@@ -10,9 +9,7 @@ with test_tabs
 const price = "Price of Rose Bell"
 const slider = "Price of Rose Bell slider"
 
-fn two_editions() -> List<Move> {
-  launch() + [Move.open_ball, :announce(plan_for(20, azure_tulip))]
-}
+fn two_editions() -> List<Move> { opening().moves + [Move.announce(plan_for(20, azure_tulip))] }
 
 // Points at the middle of the part of the target that covers another.
 fn point_over(tab: BrowserTab, target: Str, covered: Str) {
@@ -37,12 +34,11 @@ test "a double click on a name gives her a gown, and leaves the price under the 
 // She has been asked whether to risk ruin, and the Rose Bells' slider is under Cancel.
 fn cancel_over_slider() -> BrowserTab {
   moves: List<Move> = [
-    :open_ball,
     :learn(:soap(:castile)),
     :announce(plan_for(1, azure_tulip)),
     :reprice(first_edition(), 199),
   ]
-  tab = open_on_phone(launch() + moves)
+  tab = open_on_phone(opening().moves + moves)
   tab.click("Open the ball")
   cancel = tab.bounding_box("Cancel")
   tab.press("escape")
@@ -150,7 +146,7 @@ test "the second half of a double tap does nothing, whatever the first uncovered
 
 test "quick presses all count on one slider, and on one that the first didn't uncover" {
   is_finger = each(false, true)
-  tab = open_season(launch())
+  tab = open_season(bells_given().moves)
   (upper, lower) = (tab.bounding_box("Edition size slider"), tab.bounding_box("Price slider"))
   var seen = Set<Text>()
   for (box, step) in [(upper, 0.0), (upper, 15.0), (lower, 15.0), (lower, 0.0)] {

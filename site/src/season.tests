@@ -1,8 +1,10 @@
 import json
 import random
 import test_tabs { BrowserTab, css, open_tab, wait }
-import ./helpers { first_edition, launch, one_off, open_another_tab, open_season, text_of }
+import ./helpers { open_another_tab, open_season, text_of }
+import ./rules/cases { bells_given, delphine, first_edition, one_off, opening, sidonie }
 import ./rules/moves { Move }
+import ./rules/script { plan_for, rose_bell }
 
 with test_tabs
 
@@ -67,7 +69,7 @@ test "two tabs play the same season" {
 }
 
 test "a move in another tab ends this tab's ball, and isn't overwritten by it" {
-  first = open_season(launch())
+  first = open_season(bells_given().moves)
   second = open_another_tab()
   first.click("Open the ball")
   second.type("Price of Rose Bell", "70")
@@ -77,7 +79,7 @@ test "a move in another tab ends this tab's ball, and isn't overwritten by it" {
 }
 
 test "one Undo takes back a whole run of prices, even across a reload" {
-  tab = open_season(launch())
+  tab = open_season(bells_given().moves)
   tab.type("Price of Rose Bell", "70")
   tab.reload()
   tab.type("Price of Rose Bell", "45")
@@ -138,8 +140,8 @@ test "going back is explained, and the save left alone, until she plays on in so
 }
 
 test "a save that repeats an edition goes back to before the repeat, and plays on from there" {
-  id = first_edition()
-  tab = open_season(one_off(id, 48) + one_off(id + 1, 52) + [Move.open_ball])
+  repeat: List<Move> = [:announce(plan_for(1, rose_bell)), :give(first_edition() + 1, sidonie)]
+  tab = open_season(one_off().moves + repeat + [Move.open_ball])
   expect text_of(tab, "#balls, #purse, #allowance") == "20 | £556 | 0 of 3 looks · 2 gifts left"
   expect tab.is_visible(went_back)
   tab.click("Open the ball")
@@ -158,9 +160,7 @@ test "on a phone, the notice of going back doesn't cover the button for the ball
 const unreadable =
   "Your saved season couldn't be read, so this is a new city. Your first move will replace it."
 
-fn saved_opening() -> Text {
-  json.encode(Diary { seed: 1, moves: launch() + [Move.open_ball] })
-}
+fn saved_opening() -> Text { json.encode(Diary { seed: 1, moves: opening().moves }) }
 
 fn open_save(text: Str) -> BrowserTab {
   tab = open_season([])
@@ -191,7 +191,11 @@ test "no save is set aside without a word, however it's damaged" {
   save = saved_opening()
   var rng = random.new(1)
   var texts: List<Text> = [
-    "", "null", "[]", save.replace("open_ball", "open_shop"), save.replace("48", "200"),
+    "",
+    "null",
+    "[]",
+    save.replace("open_ball", "open_shop"),
+    save.replace("{delphine}", "200"),
   ]
   for _ in 0..4 {
     at = rng.below(save.size)

@@ -3,7 +3,8 @@
 import json
 import random { Rng }
 import test_tabs { BrowserTab, css, wait }
-import ./helpers { game_after, launch, open_another_tab, open_season, text_of }
+import ./helpers { open_another_tab, open_season, text_of }
+import ./rules/cases { bells_given }
 import ./rules/diary { Diary }
 import ./rules/game { Game }
 import ./rules/looks { Look, Shape, Sheen }
@@ -169,9 +170,9 @@ fn plan_session(edit rng: Rng) -> List<(Step, Int)> {
 test "two tabs and the save agree through letters, gifts, prices, Undo, reloads and balls" {
   set_time_limit(300s)
   var rng = random.new(each(1, 2))
-  tabs = [open_season(launch()), open_another_tab()]
-  var model = Model { game: game_after([]) }
-  for move in launch() { model.play(move, 0) }
+  tabs = [open_season(bells_given().moves), open_another_tab()]
+  var model = Model { game: Game(1) }
+  for move in bells_given().moves { model.play(move, 0) }
 
   var taken = List<Step>()
   for (step, side) in plan_session(edit rng) {

@@ -1,5 +1,6 @@
 import ./cases {
-  accepting, good_craze, good_exclusive, lucky_entrance, penniless_entrance, spoiled_exclusive,
+  accepting, delphine, good_craze, good_exclusive, id_of, lucky_entrance, penniless_entrance,
+  sidonie, spoiled_exclusive,
 }
 import ./game { Game }
 import ./script { Script, azure_bell, azure_tulip, rose_bell, rose_tulip }
@@ -64,11 +65,7 @@ test "an exclusive is lost when an inferior arrives in it, but not if her gown b
   expect spoiled.ball() == 396 and endings(spoiled.game) == [:spoiled]
 
   var spared = accepting(:exclusive)
-  spared.announce(3, azure_tulip, gifts: [
-    "Mrs Zenobia Ladle",
-    "Lady Delphine Gossamer",
-    "Lady Sidonie Puffett",
-  ])
+  spared.announce(3, azure_tulip, gifts: [id_of("Mrs Zenobia Ladle"), delphine, sidonie])
   expect spared.ball() == 388 and spared.game.commission is not none
 }
 
@@ -105,9 +102,9 @@ test "an entrance is kept when the only other gown bursts" {
 
 test "a gift to the patron isn't an entrance" {
   var script = accepting(:entrance)
-  script.announce(1, azure_bell, gifts: ["Mrs Zenobia Ladle"])
+  script.announce(1, azure_bell, gifts: [id_of("Mrs Zenobia Ladle")])
   expect script.ball() == 396 and script.game.commission is not none
-  expect script.game.society.last_ball.worn_by(script.id_of("Mrs Zenobia Ladle")) == azure_bell
+  expect script.game.society.last_ball.worn_by(id_of("Mrs Zenobia Ladle")) == azure_bell
 }
 
 test "a fee comes in time for the rent, though the warning of ruin doesn't count on it" {

@@ -1,27 +1,23 @@
 // Sending another gown when a gift has burst.
 import random { Rng }
-import ./cases { burst_gift }
+import ./cases { delphine, first_edition, honoria, id_of, opening }
 import ./city { PersonId }
 import ./game { Game }
 import ./moves { Move, Refusal }
 import ./register { Gown }
 import ./script { Script, azure_tulip, plan_for, rose_bell }
 
-const honoria = 59
 const send: Move = :send_another(honoria)
 
-// The house's first edition comes after those of its rivals.
-fn bells() -> Int { Game(1).register.editions.size }
-
-fn gift(number: Int) -> Gown { Gown { edition: bells(), number, paid: 0 } }
+fn gift(number: Int) -> Gown { Gown { edition: first_edition(), number, paid: 0 } }
 
 fn her_gown(script: Script) -> Gown? { script.game.register.gowns.get(honoria) }
 
-fn left(script: Script) -> Int { script.game.register.editions[bells()].left() }
+fn left(script: Script) -> Int { script.game.register.editions[first_edition()].left() }
 
 test "another costs £10 and the edition's next gown, but none of the day's gifts" {
-  var script = burst_gift()
-  expect script.id_of("Lady Honoria Wisp") == honoria and script.game.let_down() == [honoria]
+  var script = opening()
+  expect script.game.let_down() == [honoria]
   expect script.game.cash == 420 and left(script) == 17
   script.play(send)
   expect script.game.cash == 410 and left(script) == 16 and script.game.gifts_left == 3
@@ -30,9 +26,9 @@ test "another costs £10 and the edition's next gown, but none of the day's gift
 }
 
 test "the courier is in the day's spending, and a replacement that bursts can be replaced" {
-  var script = burst_gift()
+  var script = opening()
   script.play(send)
-  script.play(:reprice(bells(), 999))
+  script.play(:reprice(first_edition(), 999))
   expect script.ball() == 350
   night = script.game.ledger[1]
   expect (night.sold, night.burst, night.spent, night.change()) == (0, 1, 10, -70)
@@ -42,9 +38,9 @@ test "the courier is in the day's spending, and a replacement that bursts can be
 }
 
 test "another can be sent when the day's gifts are gone" {
-  var script = burst_gift()
+  var script = opening()
   for name in ["Lady Eudora Frothing", "Lady Jemima Lather", "Lady Ottilie Rinsley"] {
-    script.play(:give(bells(), script.id_of(name)))
+    script.play(:give(first_edition(), id_of(name)))
   }
 
   script.play(send)
@@ -52,16 +48,16 @@ test "another can be sent when the day's gifts are gone" {
 }
 
 test "someone who has a gown already is refused another, and stays on the list" {
-  var script = burst_gift()
-  script.play(:give(bells(), honoria))
+  var script = opening()
+  script.play(:give(first_edition(), honoria))
   expect script.game.refusal(send) == :already_dressed
   script.game.play(send)
   expect script.game.cash == 420 and script.game.let_down() == [honoria]
 }
 
 test "another can come from a withdrawn edition, which stays withdrawn" {
-  var script = burst_gift()
-  script.play(:withdraw(bells()))
+  var script = opening()
+  script.play(:withdraw(first_edition()))
   script.play(send)
   expect her_gown(script) == gift(4) and script.game.cash == 410
   expect script.game.register.window(:house).is_empty()
@@ -69,8 +65,8 @@ test "another can come from a withdrawn edition, which stays withdrawn" {
 }
 
 test "the offer lapses at the ball, and a gown that was bought isn't replaced" {
-  var script = burst_gift()
-  script.play(:reprice(bells(), 80))
+  var script = opening()
+  script.play(:reprice(first_edition(), 80))
   expect script.ball() == 840
   expect script.game.ledger[1].sold == 8 and script.game.ledger[1].burst == 4
   expect script.game.let_down().is_empty()
@@ -80,7 +76,7 @@ test "the offer lapses at the ball, and a gown that was bought isn't replaced" {
 }
 
 test "the courier can be paid with the last £10, but not with £6" {
-  var script = burst_gift()
+  var script = opening()
   script.play(:learn(:soap(:castile)))
   var poorer = copy script
   poorer.announce(6, azure_tulip)
@@ -91,26 +87,26 @@ test "the courier can be paid with the last £10, but not with £6" {
 }
 
 test "another can be an edition's last gown, but never one more" {
-  spent = burst_gift(size: 3).game
+  spent = opening(size: 3).game
   expect spent.let_down() == [honoria] and spent.refusal(send) == :none_left
 
-  var script = burst_gift(size: 4)
+  var script = opening(size: 4)
   var other_way = copy script
   script.play(send)
   expect her_gown(script) == gift(4) and left(script) == 0
-  other_way.play(:give(bells(), 48))
+  other_way.play(:give(first_edition(), delphine))
   expect other_way.game.refusal(send) == :none_left
 }
 
 test "another isn't sent while a newer edition of its look could be worn tonight" {
-  var script = burst_gift()
-  script.play(:withdraw(bells()))
+  var script = opening()
+  script.play(:withdraw(first_edition()))
   newer = script.game.register.editions.size
   script.announce(2, rose_bell)
   expect script.game.refusal(send) == :other_edition
 
   var given = copy script
-  given.play(:give(newer, 48))
+  given.play(:give(newer, delphine))
   given.play(:withdraw(newer))
   expect given.game.refusal(send) == :other_edition
 
@@ -120,16 +116,16 @@ test "another isn't sent while a newer edition of its look could be worn tonight
 }
 
 test "a replacement from a withdrawn edition bars its look until the ball" {
-  var script = burst_gift()
-  script.play(:withdraw(bells()))
+  var script = opening()
+  script.play(:withdraw(first_edition()))
   script.play(send)
   expect script.game.refusal(:announce(plan_for(5, rose_bell))) == :already_given
 }
 
 test "a ruined house has nobody to make it up to" {
-  var script = burst_gift()
+  var script = opening()
   script.play(send)
-  script.play(:reprice(bells(), 999))
+  script.play(:reprice(first_edition(), 999))
   script.announce(90, azure_tulip, price: 999)
   expect script.ball() == -50 and script.game.ledger[1].burst == 1
   expect script.game.let_down().is_empty() and script.game.refusal(send) == :season_over

@@ -1,19 +1,11 @@
+import ./cases { bells_announced, delphine, first_edition, opening, sidonie }
 import ./looks { Look }
 import ./player { play_morning }
 import ./script { Script, azure_bell, azure_tulip, plan_for, rose_bell, rose_tulip }
 import ./soap { Design, Soap }
 
-// A new game with one edition in its window, and that edition's id. Its price is odd, so that a
-// refund has to be rounded.
-fn opened() -> (Game, Int) {
-  var game = Game(1)
-  game.play(:announce(plan_for(20, rose_bell, price: 31)))
-  id = game.register.window(:house)[0]
-  (game, id)
-}
-
 test "an edition costs a wand and all of its soap" {
-  (game, _) = opened()
+  game = bells_announced().game
   expect game.cash == 600 - 40 - 20 * 4
   expect game.refusal(:announce(plan_for(110, rose_tulip))) is none
   expect game.refusal(:announce(plan_for(111, rose_tulip))) == :too_dear
@@ -30,7 +22,7 @@ test "a recipe is paid for once, and unlocks its shape" {
 }
 
 test "the window holds three different looks" {
-  var (game, first) = opened()
+  var (game, first) = (bells_announced().game, first_edition())
   expect game.refusal(:announce(plan_for(20, rose_bell))) == :already_on_sale
   game.play(:announce(plan_for(20, azure_bell)))
   game.play(:announce(plan_for(20, rose_tulip)))
@@ -41,7 +33,7 @@ test "the window holds three different looks" {
 }
 
 test "three people can each be given one gown that they'd wear" {
-  var (game, id) = opened()
+  var (game, id) = (bells_announced().game, first_edition())
   expect game.refusal(:give(id, 10)) == :unwanted
   for person in 30..33 { game.play(:give(id, person)) }
   expect game.refusal(:give(id, 30)) == :already_dressed
@@ -52,7 +44,10 @@ test "three people can each be given one gown that they'd wear" {
 }
 
 test "the order book foretells the sales, and a burst gown is half refunded" {
-  var (game, id) = opened()
+  var (game, id) = (Game(1), first_edition())
+
+  // The price is odd, so that a refund has to be rounded.
+  game.play(:announce(plan_for(20, rose_bell, price: 31)))
   for person in [30, 40, 50] { game.play(:give(id, person)) }
   game.play(:open_ball)
   orders = game.orders()
@@ -74,16 +69,14 @@ test "a house that can't pay its rent is closed" {
 }
 
 test "ruin is risked unless the rent is safe even if every gown bursts" {
-  var (game, id) = opened()
-  for person in [48, 52, 59] { game.play(:give(id, person)) }
-  game.play(:open_ball)
+  var game = opening().game
   game.play(:announce(plan_for(95, azure_tulip)))
   expect game.cash == 0
 
   // Seventeen gowns will be sold. After a refund, £7 leaves £4 and £6 leaves £3.
-  game.play(:reprice(id, 7))
+  game.play(:reprice(first_edition(), 7))
   expect not game.risks_ruin()
-  game.play(:reprice(id, 6))
+  game.play(:reprice(first_edition(), 6))
   expect game.risks_ruin()
 }
 
@@ -103,12 +96,12 @@ test "no ball leaves its dice for the next one to throw again" {
 
 test "two ladies can't each have Rose Bell no. 1 of 1 for one ball" {
   var game = Game(1)
-  for person in [48, 52] {
+  for person in [delphine, sidonie] {
     game.play(:announce(plan_for(1, rose_bell)))
     game.play(:give(game.register.editions.size - 1, person))
   }
 
-  expect game.register.gowns.has(48) and not game.register.gowns.has(52)
+  expect game.register.gowns.has(delphine) and not game.register.gowns.has(sidonie)
   expect game.cash == 556
 }
 
@@ -117,7 +110,7 @@ test "a gift bars its look in any soap or size, even if the window is full too" 
   game.play(:learn(:soap(:castile)))
   game.play(:announce(plan_for(2, rose_bell)))
   id = game.register.editions.size - 1
-  game.play(:give(id, 48))
+  game.play(:give(id, delphine))
   design = Design { look: rose_bell, soap: each(Soap.suds, Soap.castile) }
   again = Move.announce(Plan { design, size: each(1, 200), price: 30 })
   expect game.refusal(again) == :already_on_sale
@@ -154,7 +147,7 @@ test "on any day, an edition that's promised for after the ball can then be anno
 }
 
 test "a ball's accounts have that day's recipes and editions, and no earlier day's" {
-  var (game, id) = opened()
+  var (game, id) = (bells_announced().game, first_edition())
   for move in [Move.learn(:soap(:castile)), :withdraw(id), :open_ball, :open_ball] {
     game.play(move)
   }

@@ -33,14 +33,16 @@ pub fn Script.attempt(edit self, move: Move) {
   @game.play(move)
 }
 
-pub fn Script.id_of(self, name: Str) -> PersonId {
-  @game.society.people.first_where(person => person.name == name)?.id else panic("no such person")
-}
-
-pub fn Script.announce(edit self, size: Int, look: Look, price: Int = 30, gifts: List<Text> = []) {
+pub fn Script.announce(
+  edit self,
+  size: Int,
+  look: Look,
+  price: Int = 30,
+  gifts: List<PersonId> = [],
+) {
   id = @game.register.editions.size
   @play(:announce(plan_for(size, look, price: price)))
-  for name in gifts { @play(:give(id, @id_of(name))) }
+  for person in gifts { @play(:give(id, person)) }
 }
 
 pub fn Script.empty_window(edit self) {

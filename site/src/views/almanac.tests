@@ -1,13 +1,13 @@
 import test_tabs { BrowserTab, css, wait }
-import ../helpers { game_after, launch, open_season, text_of }
-import ../rules/cases { good_exclusive }
+import ../helpers { open_season, text_of }
+import ../rules/cases { good_exclusive, opening }
 import ../rules/moves { Move }
 import ../rules/script { rose_bell }
 
 with test_tabs
 
 test "the chart puts a look's admirers at the right ball and height" {
-  tab = open_season(launch() + [Move.open_ball])
+  tab = open_season(opening().moves)
   tab.click("Only Rose Bell")
   wait(500ms)
 
@@ -44,7 +44,7 @@ fn name_tapped(tab: BrowserTab, ball: F64, count: F64) -> Text {
 
 // At the seventh ball, 41 crave the Violet Orrery, 30 the Rose Bell and 14 the Gilt Tulip.
 test "pointing at a wave names its look, even while another is traced" {
-  tab = open_season(launch() + [Move.open_ball])
+  tab = open_season(opening().moves)
   tab.click(each("Every craze", "Only Rose Bell"))
   expect name_pointed_at(tab, 6.0, 41.0) == "Violet Orrery"
   expect name_pointed_at(tab, 6.0, 30.0) == "Rose Bell"
@@ -56,7 +56,7 @@ test "pointing at a wave names its look, even while another is traced" {
 }
 
 test "tapping a wave names its look, until the next tap or ball" {
-  tab = open_season(launch() + [Move.open_ball])
+  tab = open_season(opening().moves)
   tab.resize(360, 740)
   wait(500ms)
   expect name_tapped(tab, 6.0, 30.0) == "Rose Bell"
@@ -67,7 +67,7 @@ test "tapping a wave names its look, until the next tap or ball" {
 }
 
 test "the chart keeps its shape if the window shrinks while a wave is pointed at" {
-  tab = open_season(launch() + [Move.open_ball])
+  tab = open_season(opening().moves)
   expect name_pointed_at(tab, 6.0, 30.0) == "Rose Bell"
   tab.resize(360, 740)
   wait(500ms)
@@ -75,10 +75,10 @@ test "the chart keeps its shape if the window shrinks while a wave is pointed at
 }
 
 test "the table of looks counts admirers, and adds up their means" {
-  moves = launch() + [Move.open_ball]
-  tab = open_season(moves)
+  script = opening()
+  tab = open_season(script.moves)
   tab.click("Looks")
-  society = game_after(moves).society
+  society = script.game.society
   off_it = society.people.count(
     person => society.liking(person.id, rose_bell) < 0
       and society.tastes[person.id].of(rose_bell).impression < 0
@@ -91,7 +91,7 @@ test "the table of looks counts admirers, and adds up their means" {
 }
 
 test "the ledger has a row for each ball, with the latest first" {
-  tab = open_season(launch() + [Move.open_ball, Move.open_ball])
+  tab = open_season(opening().moves + [Move.open_ball])
   tab.click("Ledger")
   cells = tab.texts(css("tbody :is(td, th)")).filter(cell => not cell.is_empty())
   expect cells.join(" ") == "2 17 8 £510 £120 £0 £0 £330 1 0 1 £0 £0 £120 £0 −£180"

@@ -1,10 +1,10 @@
 import test_tabs { BrowserTab, TestColor, css, wait }
 import ../draw/seating { spots }
-import ../helpers { game_after, launch, open_season }
-import ../rules/cases { accepting }
+import ../helpers { open_season }
+import ../rules/cases { accepting, opening }
 import ../rules/looks { Look }
 import ../rules/moves { Move }
-import ../rules/script { rose_bell }
+import ../rules/script { Script, rose_bell }
 
 with test_tabs
 
@@ -25,13 +25,14 @@ fn is_rose(color: TestColor) -> Bool {
 
 test "the hearts are on those who crave a look, and the gowns on those who wore it" {
   set_time_limit(120s)
-  moves = launch() + [Move.open_ball, Move.open_ball]
-  tab = open_season(moves)
+  var script = opening()
+  _ = script.ball()
+  tab = open_season(script.moves)
   tab.set_reduced_motion(true)
   tab.click("Only Rose Bell")
   wait(500ms)
 
-  society = game_after(moves).society
+  society = script.game.society
   var hearts = 0, gowns = 0
   for id in 26..110 {
     craves = society.liking(id, rose_bell) >= 30
@@ -46,12 +47,13 @@ test "the hearts are on those who crave a look, and the gowns on those who wore 
 }
 
 test "the legend counts those who crave a look, are off it and miss it" {
-  moves = List.filled(3, Move.open_ball)
-  tab = open_season(moves)
+  var script = Script(1)
+  for _ in 0..3 { _ = script.ball() }
+  tab = open_season(script.moves)
   tab.click("Tulip")
   tab.click("Gilt")
 
-  society = game_after(moves).society
+  society = script.game.society
   look = Look { shape: :tulip, sheen: :gilt }
   var craving = 0, off = 0, nostalgic = 0, grand = 0
   for id in 0..200 {

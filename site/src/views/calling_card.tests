@@ -1,7 +1,8 @@
 import test_tabs { BrowserTab, css, role }
 import ../draw/seating { spots }
-import ../helpers { game_after, launch, open_season, text_of }
-import ../rules/moves { Move }
+import ../helpers { open_season, text_of }
+import ../rules/cases { bells_announced, bells_given, delphine, honoria, opening, sidonie }
+import ../rules/game { Game }
 import ../rules/taste { Sighting }
 
 with test_tabs
@@ -19,10 +20,10 @@ fn pick(tab: BrowserTab, field: Str, name: Str) {
 }
 
 test "clicking someone opens her card, where she can be given one gown" {
-  tab = open_season(launch()[..1])
-  click_person(tab, 48)
+  tab = open_season(bells_announced().moves)
+  click_person(tab, delphine)
   expect text_of(tab, "#card h2") == "Lady Delphine Gossamer"
-  admirers = game_after([]).society.people.count(person => person.idols.has(48))
+  admirers = Game(1).society.people.count(person => person.idols.has(delphine))
   expect text_of(tab, "#card dd") == "Gentry | £62 | {admirers}"
   tab.click("Give her the Rose Bell")
   expect text_of(tab, ".gift") == "She has been given Rose Bell no. 1 of 20."
@@ -35,12 +36,12 @@ test "the right person is found when the ballroom is zoomed in" {
   tab = open_season([])
   tab.click("Zoom in")
   test_tabs.wait(1s)
-  click_person(tab, 48)
+  click_person(tab, delphine)
   expect text_of(tab, "#card h2") == "Lady Delphine Gossamer"
 }
 
 test "a countess turns down a plain gown" {
-  tab = open_season(launch()[..1])
+  tab = open_season(bells_announced().moves)
   pick(tab, "Call on someone", "COUNTESS")
   expect tab.is_disabled("Give her the Rose Bell") and tab.is_visible("She wouldn't be seen in it.")
   tab.click("Put her card away")
@@ -48,7 +49,7 @@ test "a countess turns down a plain gown" {
 }
 
 test "the window offers the most admired first, and stops after three gifts" {
-  tab = open_season(launch()[..1])
+  tab = open_season(bells_announced().moves)
   for name in ["Delphine Gossamer", "Sidonie Puffett", "Honoria Wisp"] {
     pick(tab, "Give away one Rose Bell", "lady")
     expect tab.is_visible("Lady {name} will wear your Rose Bell tonight.")
@@ -58,10 +59,10 @@ test "the window offers the most admired first, and stops after three gifts" {
 }
 
 test "her card tells what she wore and each gown that she saw" {
-  moves = launch() + [Move.open_ball]
-  tab = open_season(moves)
-  ball = game_after(moves).society.last_ball
-  for number, id in [48, 52, 59] {
+  script = opening()
+  tab = open_season(script.moves)
+  ball = script.game.society.last_ball
+  for number, id in [delphine, sidonie, honoria] {
     click_person(tab, id)
     outfit = ball.outfits[id] else panic("she was given a gown")
     gown = "Rose Bell no. {number + 1} of 20"
@@ -90,7 +91,7 @@ fn expected_lines(seen: [Sighting]) -> List<Text> {
 
 test "the arrow keys go from one person to the next" {
   tab = open_season([])
-  people = game_after([]).society.people
+  people = Game(1).society.people
   for (key, id) in [("right", 0), ("left", 199), ("left", 198)] {
     tab.press_in(css("#ballroom"), key)
     expect text_of(tab, "#card h2") == people[id].name
@@ -101,10 +102,10 @@ test "the arrow keys go from one person to the next" {
 }
 
 test "the keyboard can find out whom she saw a gown on" {
-  moves = launch() + [Move.open_ball]
-  tab = open_season(moves)
-  society = game_after(moves).society
-  sighting = society.last_ball.sightings[48].last() else panic("she saw two gowns")
+  script = opening()
+  tab = open_season(script.moves)
+  society = script.game.society
+  sighting = society.last_ball.sightings[delphine].last() else panic("she saw two gowns")
   pick(tab, "Call on someone", "Delphine Gossamer")
 
   // Her last sighting comes just before the window's first button.
@@ -114,7 +115,7 @@ test "the keyboard can find out whom she saw a gown on" {
 }
 
 test "once the gifts are gone a card says so, unless she wouldn't take one anyway" {
-  tab = open_season(launch())
+  tab = open_season(bells_given().moves)
   for (name, why) in [
     ("Eudora Gossamer", "You've given all your gifts for this ball."),
     ("Tabitha Frothing", "She wouldn't be seen in it."),

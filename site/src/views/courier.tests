@@ -1,6 +1,6 @@
 import test_tabs { BrowserTab, css, wait }
-import ../helpers { first_edition, open_season, text_of }
-import ../rules/cases { burst_gift }
+import ../helpers { open_season, text_of }
+import ../rules/cases { first_edition, honoria, id_of, opening }
 import ../rules/moves { Move }
 import ../rules/script { Script, azure_tulip, rose_bell }
 
@@ -11,7 +11,7 @@ const from_card = "Send her another"
 
 // The morning after Lady Honoria's gift burst, with her card open.
 fn call_on_honoria(moves: List<Move> = []) -> BrowserTab {
-  tab = open_season(burst_gift().moves + moves)
+  tab = open_season(opening().moves + moves)
   open_her_card(tab)
   tab
 }
@@ -62,9 +62,9 @@ test "the ledger has the courier, and she's listed again when the replacement bu
 }
 
 test "another is sent when the gifts are gone" {
-  var script = burst_gift()
+  var script = opening()
   for name in ["Lady Eudora Frothing", "Lady Jemima Lather", "Lady Ottilie Rinsley"] {
-    script.play(:give(first_edition(), script.id_of(name)))
+    script.play(:give(first_edition(), id_of(name)))
   }
 
   tab = open_season(script.moves)
@@ -82,10 +82,10 @@ test "another is sent from an edition that has left the window" {
 
 // Mrs Mirabel Soapwort was given hers before Lady Honoria, who outranks her.
 fn two_burst_gifts() -> Script {
-  var script = burst_gift()
+  var script = opening()
   script.play(:reprice(first_edition(), 999))
-  script.announce(9, azure_tulip, price: 999, gifts: ["Mrs Mirabel Soapwort"])
-  for move in [Move.give(first_edition(), 62), :give(first_edition(), 63), :send_another(59)] {
+  script.announce(9, azure_tulip, price: 999, gifts: [id_of("Mrs Mirabel Soapwort")])
+  for move in [Move.give(first_edition(), 62), :give(first_edition(), 63), :send_another(honoria)] {
     script.play(move)
   }
 
@@ -110,8 +110,8 @@ fn expect_refused(script: Script, why: Str) {
 
 test "a refusal says why, in the window and on her card" {
   set_time_limit(120s)
-  var dressed = burst_gift(), poor = burst_gift(), repeated = burst_gift()
-  dressed.play(:give(first_edition(), 59))
+  var dressed = opening(), poor = opening(), repeated = opening()
+  dressed.play(:give(first_edition(), honoria))
   expect_refused(dressed, "She already has a gown for this ball.")
 
   poor.play(:learn(:soap(:castile)))
@@ -121,7 +121,7 @@ test "a refusal says why, in the window and on her card" {
   repeated.play(:withdraw(first_edition()))
   repeated.announce(5, rose_bell)
   expect_refused(repeated, "You have another edition of that look on sale, or given for tonight.")
-  expect_refused(burst_gift(size: 3), "That edition has no gowns left.")
+  expect_refused(opening(size: 3), "That edition has no gowns left.")
 }
 
 test "the offer lapses as the ball opens, and no buyer is listed" {
@@ -134,8 +134,8 @@ test "the offer lapses as the ball opens, and no buyer is listed" {
 }
 
 test "a closed house offers no replacements" {
-  var script = burst_gift()
-  script.play(:send_another(59))
+  var script = opening()
+  script.play(:send_another(honoria))
   script.play(:reprice(first_edition(), 999))
   script.announce(90, azure_tulip, price: 999)
   expect script.ball() < 0
@@ -154,7 +154,7 @@ test "the help explains it" {
 }
 
 test "sending another brings a notice, but a gift from her card doesn't" {
-  tab = open_season(burst_gift().moves)
+  tab = open_season(opening().moves)
   tab.click(from_window)
   expect tab.is_visible("Lady Honoria Wisp will wear your Rose Bell tonight.")
   wait(4s)

@@ -1,9 +1,9 @@
 import random { Rng }
 import test_tabs { BrowserTab, css }
 import ../helpers {
-  launch, open_another_tab, open_on_phone, open_season, purse_after_ball, scroll_to, text_of,
+  open_another_tab, open_on_phone, open_season, purse_after_ball, scroll_to, text_of,
 }
-import ../rules/moves { Move }
+import ../rules/cases { bells_announced, bells_given, opening }
 
 with test_tabs
 
@@ -11,7 +11,7 @@ const field = "Price of Rose Bell"
 const warning = "Give a whole number from 1 to 999."
 
 test "gowns aren't sold for the first digits of a mistyped price" {
-  tab = open_season(launch() + [Move.open_ball])
+  tab = open_season(opening().moves)
   tab.type(field, "4o")
   expect tab.is_visible(warning)
   tab.click("Open the ball")
@@ -20,14 +20,14 @@ test "gowns aren't sold for the first digits of a mistyped price" {
 }
 
 test "Undo clears a mistyped price" {
-  tab = open_season(launch())
+  tab = open_season(bells_given().moves)
   tab.type(field, "1000")
   tab.click("Undo")
   expect tab.value(field) == "30" and not tab.is_visible(warning)
 }
 
 test "a price's first digit can be replaced, even if a zero follows it" {
-  tab = open_season(launch())
+  tab = open_season(bells_given().moves)
   tab.type(field, "105")
   for key in ["home", "delete", "2"] { tab.press(key) }
   expect tab.value(field) == "205"
@@ -70,7 +70,7 @@ type Ending = undo | slider | other_tab | reload | ball
 test "a price is what's typed or else what it was, and the field keeps up with the game" {
   set_time_limit(180s)
   var rng = random.new(each(1, 2))
-  (tab, other) = (open_season(launch()), open_another_tab())
+  (tab, other) = (open_season(bells_given().moves), open_another_tab())
   var price = 30
   for ending in Ending.all {
     price = fumble(tab, price, edit rng)
@@ -95,7 +95,7 @@ test "a price is what's typed or else what it was, and the field keeps up with t
 }
 
 test "an arrow key on a slider goes on from the number that was typed" {
-  tab = open_season(launch()[..1])
+  tab = open_season(bells_announced().moves)
   for (name, typed, key, expected) in [
     (field, "450", "left", "449"),
     (field, "230", "right", "231"),
@@ -134,7 +134,7 @@ test "every slider shows its number, and each arrow changes that by one, within 
   slider = Slider.all[each(0..3)]
   (usual, most) = (slider.usual, slider.most)
   var rng = random.new(Int(slider))
-  tab = open_season(launch()[..1])
+  tab = open_season(bells_announced().moves)
   expect tab.count(css("input[type=range]")) == Slider.all.size
   for typed in [most, 1, usual + rng.below(most - usual), usual, 1 + rng.below(usual)] {
     tab.type(slider.label, "{typed}")
@@ -161,7 +161,7 @@ test "a drag keeps its scale, and one among ordinary numbers is as fine after a 
   set_time_limit(120s)
   slider = Slider.all[each(0..3)]
   large = slider.usual + 50
-  tab = open_season(launch()[..1])
+  tab = open_season(bells_announced().moves)
   tab.type(slider.label, "{large}")
   for end in [large + 1, slider.usual] {
     _ = point_along(tab, slider, 0.9)
@@ -177,7 +177,7 @@ test "a drag keeps its scale, and one among ordinary numbers is as fine after a 
 
 test "a drag that ends where it began doesn't hold the slider's end in place" {
   slider = Slider.window
-  tab = open_season(launch()[..1])
+  tab = open_season(bells_announced().moves)
   for _ in 0..2 {
     _ = point_along(tab, slider, 0.8)
     tab.pointer_down()
@@ -206,7 +206,7 @@ fn has_scrolled(tab: BrowserTab, slider: Slider) -> Bool {
 
 test "a swipe up from a slider scrolls the page, and leaves nothing to save or undo" {
   set_time_limit(120s)
-  tab = open_on_phone(launch() + [Move.open_ball])
+  tab = open_on_phone(opening().moves)
   save = tab.stored(:local, "season")
   for (slider, number) in [(Slider.window, 30), (Slider.size, 20), (Slider.price, 30)] {
     swipe(tab, slider, 0.8, 0.0, -200.0)
@@ -221,7 +221,7 @@ test "a swipe up from a slider scrolls the page, and leaves nothing to save or u
 }
 
 test "a swipe up keeps a price that has just been typed" {
-  tab = open_on_phone(launch() + [Move.open_ball])
+  tab = open_on_phone(opening().moves)
   tab.type(field, "50")
   swipe(tab, :window, 0.8, 0.0, -200.0)
   tab.finger_up()
@@ -229,7 +229,7 @@ test "a swipe up keeps a price that has just been typed" {
 }
 
 test "a price follows a finger that drags it sideways, and one Undo takes that back" {
-  tab = open_on_phone(launch() + [Move.open_ball])
+  tab = open_on_phone(opening().moves)
   tab.type(field, "50")
   target = "{field} slider"
   box = tab.bounding_box(target)
@@ -277,7 +277,7 @@ test "a tap or a sideways drag sets any slider, no other gesture does, and the k
   set_time_limit(240s)
   slider = Slider.all[each(0..3)]
   var rng = random.new(Int(slider))
-  tab = open_on_phone(launch() + [Move.open_ball])
+  tab = open_on_phone(opening().moves)
   for is_on_knob in [false, true] {
     for gesture in rng.sample(Gesture.all, Gesture.all.size) {
       (before, save) = (number_on(tab, slider), tab.stored(:local, "season"))
@@ -297,7 +297,7 @@ test "a tap or a sideways drag sets any slider, no other gesture does, and the k
 }
 
 test "a second finger that brushes a slider during a swipe sets nothing" {
-  tab = open_on_phone(launch() + [Move.open_ball])
+  tab = open_on_phone(opening().moves)
   swipe(tab, :window, 0.2, 0.0, -100.0)
   tab.finger_down("{field} slider", 150.0, 10.0, finger: 2)
   tab.finger_up(finger: 1)
@@ -307,7 +307,7 @@ test "a second finger that brushes a slider during a swipe sets nothing" {
 }
 
 test "End, Home and Page Up set a slider that has the focus, and one Undo takes them all back" {
-  tab = open_season(launch() + [Move.open_ball])
+  tab = open_season(opening().moves)
   for (key, expected) in [("end", 200), ("home", 1), ("pageup", 21)] {
     tab.press_in("{field} slider", key)
     expect number_on(tab, :window) == expected

@@ -1,6 +1,8 @@
 import test_tabs { BrowserTab, css }
-import ../helpers { first_edition, open_season, text_of }
-import ../rules/cases { accepting, good_craze, good_exclusive, lucky_entrance, spoiled_exclusive }
+import ../helpers { open_season, text_of }
+import ../rules/cases {
+  accepting, first_edition, good_craze, good_exclusive, id_of, lucky_entrance, spoiled_exclusive,
+}
 import ../rules/moves { Move }
 import ../rules/script { azure_bell }
 
@@ -81,7 +83,7 @@ test "an entrance says that the patron would buy, and who would spoil it" {
 
 test "a patron who has a gift wouldn't buy, and her entrance stays open" {
   var script = accepting(:entrance)
-  script.announce(1, azure_bell, gifts: ["Mrs Zenobia Ladle"])
+  script.announce(1, azure_bell, gifts: [id_of("Mrs Zenobia Ladle")])
   tab = open_season(script.moves)
   expect standing(tab)
     == "4 | £100 | £200 | She has yet to make her entrance. | She wouldn't buy it from you. | Nobody would spoil it."

@@ -1,9 +1,9 @@
 import test_tabs { css }
-import ../helpers { launch, open_season, text_of }
-import ../rules/cases { lucky_entrance }
+import ../helpers { open_season, text_of }
+import ../rules/cases { bells_announced, lucky_entrance, opening }
 import ../rules/moves { Move }
 import ../rules/player { play_season }
-import ../rules/script { rose_bell }
+import ../rules/script { plan_for, rose_bell }
 
 with test_tabs
 
@@ -42,7 +42,7 @@ test "a ruined house can look around, but can't play on" {
 }
 
 test "a closed house's window shows its stock, and foretells no sales" {
-  tab = open_season(launch()[..1] + List.filled(9, Move.open_ball))
+  tab = open_season(bells_announced().moves + List.filled(9, Move.open_ball))
   tab.click("Look around")
   expect text_of(tab, ".offer") == "Rose Bell 20 of 20 left"
 }
@@ -66,7 +66,7 @@ test "however a season ends, the only controls left are for looking around" {
   set_time_limit(120s)
   var script = play_season(1, each(0, 19))
   script.empty_window()
-  script.attempt(launch()[0])
+  script.attempt(:announce(plan_for(20, rose_bell)))
   while not script.game.is_over() { script.attempt(:open_ball) }
 
   tab = open_season(script.moves)
@@ -94,7 +94,7 @@ test "the verdict counts the commissions kept and lost, even one that's lost at 
 }
 
 test "a ruined house's verdict has its figures, its look and the bailiffs" {
-  tab = open_season(launch() + List.filled(15, Move.open_ball))
+  tab = open_season(opening().moves + List.filled(14, Move.open_ball))
   expect text_of(tab, ".verdict :is(h2, dd)") == "The bubble has burst | −£30 | 17 | 9"
   expect tab.texts(css(".verdict > p")) == [
     "They'll remember you for the Rose Bell, for a week or two.",

@@ -1,6 +1,8 @@
 import test_tabs
-import ../helpers { first_edition, launch, open_season, purse_after_ball, text_of }
-import ../rules/cases { accepting, good_exclusive, spoiled_exclusive }
+import ../helpers { open_season, purse_after_ball, text_of }
+import ../rules/cases {
+  accepting, delphine, first_edition, good_exclusive, honoria, opening, sidonie, spoiled_exclusive,
+}
 import ../rules/moves { Move }
 import ../rules/script { Script, azure_tulip }
 
@@ -30,15 +32,13 @@ test "following the forewoman's advice starts a craze" {
 }
 
 test "the forewoman doesn't suggest selling a look that has just been given away" {
-  tab = open_season(
-    launch() + [Move.open_ball, :give(first_edition(), 199), :withdraw(first_edition())]
-  )
+  tab = open_season(opening().moves + [Move.give(first_edition(), 199), :withdraw(first_edition())])
   expect text_of(tab, "#allowance") == "0 of 3 looks · 2 gifts left"
   expect not text_of(tab, "#advice").contains("Rose Bell")
 }
 
 test "the paper reports the house's trade" {
-  tab = open_season(launch() + [Move.open_ball, Move.open_ball])
+  tab = open_season(opening().moves + [Move.open_ball])
   expect text_of(tab, "#trade")
     == "You sold 17 for £510. 8 of your gowns burst unseen, costing £120 in refunds."
 }
@@ -61,11 +61,7 @@ test "a result stays in the paper when the next term's letter is accepted" {
 
 // The morning after three Azure Tulips were given, from an edition that nobody can afford.
 fn dear_tulips(take script: Script) -> List<Move> {
-  script.announce(20, azure_tulip, price: 999, gifts: [
-    "Lady Delphine Gossamer",
-    "Lady Sidonie Puffett",
-    "Lady Honoria Wisp",
-  ])
+  script.announce(20, azure_tulip, price: 999, gifts: [delphine, sidonie, honoria])
   _ = script.ball()
   script.moves
 }
@@ -89,7 +85,7 @@ test "with no exclusive, she asks for a lower price for that look" {
 }
 
 test "once the day's giving has begun, she recommends finer recipes" {
-  tab = open_season(launch() + [Move.open_ball, :give(first_edition(), 48)])
+  tab = open_season(opening().moves + [Move.give(first_edition(), delphine)])
   expect text_of(tab, "#advice")
     == "Finer recipes open the doors of the Nobility and Royalty, whose admirers pay far more."
 }

@@ -1,17 +1,17 @@
 import json
 import test_tabs { css, open_tab, wait }
-import ../helpers { first_edition, launch, open_another_tab, open_season, text_of }
-import ../rules/cases { penniless_entrance }
+import ../helpers { open_another_tab, open_season, text_of }
+import ../rules/cases { bells_announced, bells_given, first_edition, opening, penniless_entrance }
 import ../rules/diary { Diary }
 import ../rules/moves { Move }
 
 with test_tabs
 
 test "a ball plays out in three acts, and the purse changes only when it's over" {
-  tab = open_season(launch() + [Move.open_ball])
+  tab = open_season(opening().moves)
   tab.click("Open the ball")
-  for opening in ["Noon.", "The long afternoon.", "The ball!"] {
-    expect text_of(tab, "#legend").starts_with(opening) and text_of(tab, "#purse") == "£420"
+  for words in ["Noon.", "The long afternoon.", "The ball!"] {
+    expect text_of(tab, "#legend").starts_with(words) and text_of(tab, "#purse") == "£420"
     expect tab.is_disabled("Undo")
     wait(2.3s)
   }
@@ -20,7 +20,7 @@ test "a ball plays out in three acts, and the purse changes only when it's over"
 }
 
 test "a reload in the middle of a ball doesn't take it back" {
-  tab = open_season(launch())
+  tab = open_season(bells_given().moves)
   tab.click("Open the ball")
   tab.reload()
   expect text_of(tab, "#balls") == "19"
@@ -34,7 +34,7 @@ test "a double click opens one ball, even with no show to sit through" {
 }
 
 test "a new season that's started during a ball isn't overwritten by it" {
-  tab = open_season(launch())
+  tab = open_season(bells_given().moves)
   tab.click("Open the ball")
   tab.click("New season")
   tab.click("Start again")
@@ -87,7 +87,7 @@ type Meanwhile = nothing | move | new_city
 test "a yes is acted on just if the season is still the one that she was asked about" {
   set_time_limit(120s)
   question = Question.all[each(0..2)]
-  asked_about = Diary { seed: 1, moves: launch()[..1] + List.filled(8, Move.open_ball) }
+  asked_about = Diary { seed: 1, moves: bells_announced().moves + List.filled(8, Move.open_ball) }
   latest = match Meanwhile.all[each(0..3)] {
     :nothing => asked_about
     :move => Diary { seed: 1, moves: asked_about.moves + [Move.withdraw(first_edition())] }

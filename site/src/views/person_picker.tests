@@ -1,14 +1,16 @@
 import random
 import test_tabs { BrowserTab, css, role }
-import ../helpers { first_edition, game_after, launch, open_season, text_of }
+import ../helpers { open_season, text_of }
+import ../rules/cases { delphine, first_edition, opening }
 import ../rules/moves { Move }
+import ../rules/script { rose_bell }
 
 with test_tabs
 
 const field = "Give away one Rose Bell"
 
-// The morning after the launch, once Lady Delphine Gossamer has been given another.
-fn one_gift_made() -> List<Move> { launch() + [Move.open_ball, :give(first_edition(), 48)] }
+// The morning after the opening, once Lady Delphine Gossamer has been given another.
+fn one_gift_made() -> List<Move> { opening().moves + [Move.give(first_edition(), delphine)] }
 
 fn answer_to(tab: BrowserTab, query: Str) -> Text {
   tab.type(field, query)
@@ -36,9 +38,11 @@ test "whatever is typed, it lists those who can take the gift, or else explains 
   set_time_limit(120s)
 
   // By now some have dropped the look, and some have a gift from this house or a rival.
-  id = game_after(launch() + [Move.open_ball, :open_ball]).register.editions.size
-  moves = launch() + [Move.open_ball, :open_ball, launch()[0], :give(id, 199)]
-  (tab, game) = (open_season(moves), game_after(moves))
+  var script = opening()
+  _ = script.ball()
+  id = script.game.register.editions.size
+  script.announce(20, rose_bell, gifts: [199])
+  (tab, game) = (open_season(script.moves), script.game)
   var rng = random.new(1), queries: List<Text> = ["royalty", "Nobility", "Nobody", "ss K"]
   for person, _ in game.register.gowns { queries.push(game.society.people[person].name) }
   for person in rng.sample(game.society.people, 12) {
@@ -62,7 +66,7 @@ test "whatever is typed, it lists those who can take the gift, or else explains 
 }
 
 test "anyone can be called on, whether or not she'd take a gift" {
-  tab = open_season(launch() + [Move.open_ball])
+  tab = open_season(opening().moves)
   tab.type("Call on someone", "Zzz")
   expect text_of(tab, ".people") == "Nobody by that name"
   tab.type("Call on someone", "Tabitha Frothing")

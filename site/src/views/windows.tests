@@ -1,5 +1,6 @@
 import test_tabs { css }
-import ../helpers { first_edition, launch, one_off, open_season, text_of }
+import ../helpers { open_season, text_of }
+import ../rules/cases { bells_announced, delphine, first_edition, one_off, opening }
 import ../rules/moves { Move }
 import ../rules/player { play_season }
 import ../rules/script { rose_bell }
@@ -31,9 +32,9 @@ test "nothing is announced while a field is wrong, or the house can't pay" {
   expect text_of(tab, "#forecast") == "You can't afford that." and text_of(tab, "#purse") == "£600"
 }
 
-// Of the thirty who crave it after the launch, the poorest has £30, and twelve have £70 or more.
+// Of the thirty who crave it after the opening, the poorest has £30, and twelve have £70 or more.
 test "the window's forecast follows the price, and the ball bears it out" {
-  tab = open_season(launch() + [Move.open_ball])
+  tab = open_season(opening().moves)
   expect text_of(tab, ".rival p > span") == "£121 · 56 left"
   tab.type("Price of Rose Bell", "70")
   expect text_of(tab, ".demand").starts_with("30 crave it · 12 can pay £70 · ")
@@ -47,7 +48,7 @@ test "the window's forecast follows the price, and the ball bears it out" {
 }
 
 test "a withdrawn edition isn't refunded, and its look can be announced again" {
-  tab = open_season(launch() + [Move.open_ball])
+  tab = open_season(opening().moves)
   tab.click("Withdraw Rose Bell")
   expect text_of(tab, "#purse") == "£420"
   expect text_of(tab, "#forecast") == "20 would buy it today. So rare a gown turns heads."
@@ -59,7 +60,7 @@ test "a withdrawn edition isn't refunded, and its look can be announced again" {
 const barred = "Someone has your gown of that look for tonight. You can announce it after the ball."
 
 test "a look that has been given away is refused with the reason, and another look isn't" {
-  tab = open_season(one_off(first_edition(), 48))
+  tab = open_season(one_off().moves)
   save = tab.stored(:local, "season")
   tab.type("Edition size", "1")
   tab.press("enter")
@@ -76,12 +77,13 @@ test "before the last ball, a look that has been given away isn't promised for a
   var script = play_season(1, 20 - balls_to_go)
   script.empty_window()
   muse = script.game.society.muses_for(rose_bell)[0]
-  tab = open_season(script.moves + one_off(script.game.register.editions.size, muse))
+  script.announce(1, rose_bell, gifts: [muse])
+  tab = open_season(script.moves)
   expect text_of(tab, "#balls, #forecast") == "{balls_to_go} | {expected}"
 }
 
 test "after the ball, a look that was given away is free again" {
-  tab = open_season(one_off(first_edition(), 48) + [Move.open_ball])
+  tab = open_season(one_off().moves + [Move.open_ball])
   expect text_of(tab, "#purse") == "£496"
   tab.type("Edition size", "1")
   tab.click("Announce 1 gown for £44")
@@ -89,7 +91,9 @@ test "after the ball, a look that was given away is free again" {
 }
 
 test "withdrawing an edition doesn't free its look, unless the gift is undone" {
-  tab = open_season(launch()[..2])
+  var script = bells_announced()
+  script.play(:give(first_edition(), delphine))
+  tab = open_season(script.moves)
   tab.click("Withdraw Rose Bell")
   tab.type("Edition size", "10")
   expect text_of(tab, "#forecast") == barred and tab.is_disabled("Announce 10 gowns for £80")
@@ -101,7 +105,7 @@ test "withdrawing an edition doesn't free its look, unless the gift is undone" {
 }
 
 test "gifts for the last ball don't bar a look" {
-  tab = open_season(launch() + [Move.open_ball])
+  tab = open_season(opening().moves)
   expect text_of(tab, "#purse, .stock") == "£420 | 17 of 20 left"
   tab.click("Withdraw Rose Bell")
   tab.type("Edition size", "10")
