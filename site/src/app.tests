@@ -1,5 +1,5 @@
 import test_tabs { css, open_tab }
-import ./helpers { open_season }
+import ./helpers { call_on, open_season }
 import ./rules/cases { bells_given, opening }
 
 with test_tabs
@@ -37,8 +37,7 @@ test "the page fits a phone, a tablet and a small laptop" {
 
 test "every tooltip is on something that takes the keyboard's focus" {
   tab = open_season(opening().moves)
-  tab.type("Call on someone", "Delphine Gossamer")
-  tab.press("enter")
+  call_on(tab, "Delphine Gossamer")
   expect tab.count(css("#card [data-tip]")) > 0
   for leaf in ["Crazes", "Looks", "Ledger", "How to play"] {
     tab.click(leaf)

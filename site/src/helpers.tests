@@ -1,3 +1,4 @@
+// How a test opens and works the page. The games that it opens on are in rules/cases.tests.
 import json
 import test_tabs { BrowserTab, css, open_blank_tab }
 import ./rules/diary { Diary }
@@ -43,8 +44,22 @@ pub fn scroll_to(tab: BrowserTab, target: Str, y: F64) {
   tab.scroll_by(target, 0.0, box.y + box.height / 2.0 - y)
 }
 
-// Opens the ball, and returns the purse on the morning after.
-pub fn purse_after_ball(tab: BrowserTab) -> Text {
-  for button in ["Open the ball", "Skip to morning"] { tab.click(button) }
-  text_of(tab, "#purse")
+// Opens the ball, and skips to the morning after.
+pub fn hold_ball(tab: BrowserTab) {
+  tab.click("Open the ball")
+  tab.click("Skip to morning")
+}
+
+// Types in a field that finds people, and takes the first that it offers.
+pub fn pick(tab: BrowserTab, field: Str, name: Str) {
+  tab.type(field, name)
+  tab.press("enter")
+}
+
+pub fn call_on(tab: BrowserTab, name: Str) { pick(tab, "Call on someone", name) }
+
+// Turns to the ledger, and returns its cells row by row.
+pub fn read_ledger(tab: BrowserTab) -> List<Text> {
+  tab.click("Ledger")
+  tab.texts(css("tbody :is(td, th)")).filter(cell => not cell.is_empty())
 }

@@ -1,5 +1,5 @@
 import test_tabs { BrowserTab, css, wait }
-import ./helpers { open_on_phone, open_season, purse_after_ball, scroll_to, text_of }
+import ./helpers { hold_ball, open_on_phone, open_season, scroll_to, text_of }
 import ./rules/cases { bells_given, first_edition, opening }
 import ./rules/moves { Move }
 import ./rules/script { azure_tulip, plan_for }
@@ -28,7 +28,8 @@ test "a double click on a name gives her a gown, and leaves the price under the 
   tab.double_click(name)
   expect tab.is_visible("Lady Eudora Gossamer will wear your Azure Tulip tonight.")
   expect text_of(tab, "#allowance") == "2 of 3 looks · 2 gifts left" and tab.value(price) == "30"
-  expect purse_after_ball(tab) == "£630"
+  hold_ball(tab)
+  expect text_of(tab, "#purse") == "£630"
 }
 
 // She has been asked whether to risk ruin, and the Rose Bells' slider is under Cancel.

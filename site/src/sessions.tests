@@ -3,7 +3,7 @@
 import json
 import random { Rng }
 import test_tabs { BrowserTab, css, wait }
-import ./helpers { open_another_tab, open_season, text_of }
+import ./helpers { open_another_tab, open_season, pick, text_of }
 import ./rules/cases { bells_given }
 import ./rules/diary { Diary }
 import ./rules/game { Game }
@@ -109,10 +109,8 @@ fn make_move(tab: BrowserTab, move: Move, game: Game) {
       }
     }
     :withdraw(id) => tab.click("Withdraw {name_of(id, game)}")
-    :give(id, person) => {
-      tab.type("Give away one {name_of(id, game)}", game.society.people[person].name)
-      tab.press("enter")
-    }
+    :give(id, person) =>
+      pick(tab, "Give away one {name_of(id, game)}", game.society.people[person].name)
     :open_ball => tab.click("Open the ball")
     :accept(patron) => tab.click("Accept the letter from {game.society.people[patron].name}")
     :send_another(person) => tab.click("Send her another: {game.society.people[person].name}")

@@ -1,5 +1,5 @@
 import test_tabs { BrowserTab, css, wait }
-import ../helpers { open_season, text_of }
+import ../helpers { open_season, read_ledger, text_of }
 import ../rules/cases { good_exclusive, opening }
 import ../rules/moves { Move }
 import ../rules/script { rose_bell }
@@ -92,15 +92,13 @@ test "the table of looks counts admirers, and adds up their means" {
 
 test "the ledger has a row for each ball, with the latest first" {
   tab = open_season(opening().moves + [Move.open_ball])
-  tab.click("Ledger")
-  cells = tab.texts(css("tbody :is(td, th)")).filter(cell => not cell.is_empty())
+  cells = read_ledger(tab)
   expect cells.join(" ") == "2 17 8 £510 £120 £0 £0 £330 1 0 1 £0 £0 £120 £0 −£180"
 }
 
 test "the ledger has the bond that was spent, and what the commission paid" {
   tab = open_season(good_exclusive().moves + List.filled(4, Move.open_ball))
-  tab.click("Ledger")
-  cells = tab.texts(css("tbody :is(td, th)")).filter(cell => not cell.is_empty())
+  cells = read_ledger(tab)
   expect tab.texts(css("thead th"))[5..] == ["Spent", "Commission", "Change"]
   expect cells.chunks(8).map(row => row[5..].join(" "))
     == ["£0 £500 £650", "£0 £0 £270", "£0 £0 £360", "£220 £0 −£280"]

@@ -1,6 +1,6 @@
 import test_tabs { BrowserTab, css, role }
 import ../draw/seating { spots }
-import ../helpers { open_season, text_of }
+import ../helpers { call_on, open_season, pick, text_of }
 import ../rules/cases { bells_announced, bells_given, delphine, honoria, opening, sidonie }
 import ../rules/game { Game }
 import ../rules/taste { Sighting }
@@ -12,11 +12,6 @@ fn click_person(tab: BrowserTab, id: Int) {
   tab.point_at(css("#ballroom"), spots[id].middle().x * scale, spots[id].middle().y * scale)
   tab.pointer_down()
   tab.pointer_up()
-}
-
-fn pick(tab: BrowserTab, field: Str, name: Str) {
-  tab.type(field, name)
-  tab.press("enter")
 }
 
 test "clicking someone opens her card, where she can be given one gown" {
@@ -42,7 +37,7 @@ test "the right person is found when the ballroom is zoomed in" {
 
 test "a countess turns down a plain gown" {
   tab = open_season(bells_announced().moves)
-  pick(tab, "Call on someone", "COUNTESS")
+  call_on(tab, "COUNTESS")
   expect tab.is_disabled("Give her the Rose Bell") and tab.is_visible("She wouldn't be seen in it.")
   tab.click("Put her card away")
   expect tab.count(css("#card")) == 0
@@ -106,7 +101,7 @@ test "the keyboard can find out whom she saw a gown on" {
   tab = open_season(script.moves)
   society = script.game.society
   sighting = society.last_ball.sightings[delphine].last() else panic("she saw two gowns")
-  pick(tab, "Call on someone", "Delphine Gossamer")
+  call_on(tab, "Delphine Gossamer")
 
   // Her last sighting comes just before the window's first button.
   tab.press_in(css(".offer button.plain"), "shift+tab")
@@ -120,7 +115,7 @@ test "once the gifts are gone a card says so, unless she wouldn't take one anywa
     ("Eudora Gossamer", "You've given all your gifts for this ball."),
     ("Tabitha Frothing", "She wouldn't be seen in it."),
   ] {
-    pick(tab, "Call on someone", name)
+    call_on(tab, name)
     expect tab.is_disabled("Give her the Rose Bell") and text_of(tab, ".offer-gift small") == why
   }
 }

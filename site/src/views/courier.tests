@@ -1,5 +1,5 @@
 import test_tabs { BrowserTab, css, wait }
-import ../helpers { open_season, text_of }
+import ../helpers { call_on, hold_ball, open_season, read_ledger, text_of }
 import ../rules/cases { first_edition, honoria, id_of, opening }
 import ../rules/moves { Move }
 import ../rules/script { Script, azure_tulip, rose_bell }
@@ -12,21 +12,11 @@ const from_card = "Send her another"
 // The morning after Lady Honoria's gift burst, with her card open.
 fn call_on_honoria(moves: List<Move> = []) -> BrowserTab {
   tab = open_season(opening().moves + moves)
-  open_her_card(tab)
+  call_on(tab, "Honoria Wisp")
   tab
 }
 
-fn open_her_card(tab: BrowserTab) {
-  tab.type("Call on someone", "Honoria Wisp")
-  tab.press("enter")
-}
-
 fn listed(tab: BrowserTab) -> Text { text_of(tab, "#burst li :is(b, .plain)") }
-
-fn hold_ball(tab: BrowserTab) {
-  tab.click("Open the ball")
-  tab.click("Skip to morning")
-}
 
 fn expect_sent(tab: BrowserTab) {
   expect text_of(tab, "#purse, .stock") == "£410 | 16 of 20 left"
@@ -42,7 +32,7 @@ test "another is sent from the window or her card, outlasts a reload, and can be
   tab.click(each(from_window, from_card))
   expect_sent(tab)
   tab.reload()
-  open_her_card(tab)
+  call_on(tab, "Honoria Wisp")
   expect_sent(tab)
   tab.click("Undo")
   expect text_of(tab, "#purse, .stock") == "£420 | 17 of 20 left"
@@ -54,8 +44,7 @@ test "the ledger has the courier, and she's listed again when the replacement bu
   tab.click(from_window)
   tab.type("Price of Rose Bell", "999")
   hold_ball(tab)
-  tab.click("Ledger")
-  cells = tab.texts(css("tbody :is(td, th)")).filter(cell => not cell.is_empty())
+  cells = read_ledger(tab)
   expect cells[..8].join(" ") == "2 0 1 £0 £0 £10 £0 −£70" and text_of(tab, "#purse") == "£350"
   tab.click(from_window)
   expect text_of(tab, "#purse, .gift") == "£340 | She has been given Rose Bell no. 5 of 20."
@@ -68,7 +57,7 @@ test "another is sent when the gifts are gone" {
   }
 
   tab = open_season(script.moves)
-  open_her_card(tab)
+  call_on(tab, "Honoria Wisp")
   tab.click(from_card)
   expect text_of(tab, "#purse, .gift") == "£410 | She has been given Rose Bell no. 7 of 20."
 }
@@ -103,7 +92,7 @@ test "the list is in order of precedence, each with her look, and a double click
 
 fn expect_refused(script: Script, why: Str) {
   tab = open_season(script.moves)
-  open_her_card(tab)
+  call_on(tab, "Honoria Wisp")
   expect tab.is_disabled(from_window) and tab.is_disabled(from_card)
   expect tab.texts(css(".excuse")) == [why, why]
 }
@@ -141,7 +130,7 @@ test "a closed house offers no replacements" {
   expect script.ball() < 0
   tab = open_season(script.moves)
   tab.click("Look around")
-  open_her_card(tab)
+  call_on(tab, "Honoria Wisp")
   expect text_of(tab, ".wore").starts_with("Her Rose Bell no. 4 of 20 burst")
   expect tab.count(css("#burst, #amends")) == 0
 }
@@ -160,8 +149,7 @@ test "sending another brings a notice, but a gift from her card doesn't" {
   wait(4s)
   expect not tab.screen().contains("will wear")
 
-  tab.type("Call on someone", "Delphine Gossamer")
-  tab.press("enter")
+  call_on(tab, "Delphine Gossamer")
   tab.click("Give her the Rose Bell")
   expect not tab.screen().contains("will wear")
   expect text_of(tab, ".gift") == "She has been given Rose Bell no. 5 of 20."

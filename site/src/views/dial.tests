@@ -1,8 +1,6 @@
 import random { Rng }
 import test_tabs { BrowserTab, css }
-import ../helpers {
-  open_another_tab, open_on_phone, open_season, purse_after_ball, scroll_to, text_of,
-}
+import ../helpers { hold_ball, open_another_tab, open_on_phone, open_season, scroll_to, text_of }
 import ../rules/cases { bells_announced, bells_given, opening }
 
 with test_tabs
@@ -14,8 +12,7 @@ test "gowns aren't sold for the first digits of a mistyped price" {
   tab = open_season(opening().moves)
   tab.type(field, "4o")
   expect tab.is_visible(warning)
-  tab.click("Open the ball")
-  tab.click("Skip to morning")
+  hold_ball(tab)
   expect text_of(tab, "#trade").cut('.').0 == "You sold 17 for £510"
 }
 
@@ -84,10 +81,7 @@ test "a price is what's typed or else what it was, and the field keeps up with t
         (if ending == :slider { tab } else { other }).type("{field} slider", "{price}")
       }
       :reload => tab.reload()
-      :ball => {
-        tab.click("Open the ball")
-        tab.click("Skip to morning")
-      }
+      :ball => hold_ball(tab)
     }
 
     _ = check_price(tab, "{price}", price)
@@ -217,7 +211,8 @@ test "a swipe up from a slider scrolls the page, and leaves nothing to save or u
   expect tab.is_disabled("Undo") and tab.stored(:local, "season") == save
   tab.reload()
   expect tab.is_disabled("Undo") and number_on(tab, :window) == 30
-  expect purse_after_ball(tab) == "£750" and text_of(tab, "#trade").starts_with("You sold 17 ")
+  hold_ball(tab)
+  expect text_of(tab, "#purse") == "£750" and text_of(tab, "#trade").starts_with("You sold 17 ")
 }
 
 test "a swipe up keeps a price that has just been typed" {
@@ -225,7 +220,9 @@ test "a swipe up keeps a price that has just been typed" {
   tab.type(field, "50")
   swipe(tab, :window, 0.8, 0.0, -200.0)
   tab.finger_up()
-  expect number_on(tab, :window) == 50 and purse_after_ball(tab) == "£960"
+  expect number_on(tab, :window) == 50
+  hold_ball(tab)
+  expect text_of(tab, "#purse") == "£960"
 }
 
 test "a price follows a finger that drags it sideways, and one Undo takes that back" {

@@ -1,5 +1,5 @@
 import test_tabs { BrowserTab, css }
-import ../helpers { open_season, text_of }
+import ../helpers { hold_ball, open_season, text_of }
 import ../rules/cases {
   accepting, first_edition, good_craze, good_exclusive, id_of, lucky_entrance, spoiled_exclusive,
 }
@@ -9,11 +9,6 @@ import ../rules/script { azure_bell }
 with test_tabs
 
 fn standing(tab: BrowserTab) -> Text { text_of(tab, "#commission dd, #progress, .tonight p") }
-
-fn hold_ball(tab: BrowserTab) {
-  tab.click("Open the ball")
-  tab.click("Skip to morning")
-}
 
 test "an exclusive stays on show, with its progress, until it's kept" {
   set_time_limit(120s)

@@ -1,5 +1,5 @@
 import test_tabs { css }
-import ../helpers { open_season, text_of }
+import ../helpers { hold_ball, open_season, text_of }
 import ../rules/cases { bells_announced, lucky_entrance, opening }
 import ../rules/moves { Move }
 import ../rules/player { play_season }
@@ -13,8 +13,7 @@ test "the twentieth ball ends the season with a verdict, and another can be play
   tab = open_season(script.moves[..script.moves.size - 1])
   tab.click("Gilt")
   expect text_of(tab, "#advice").starts_with("Tonight is the last ball.")
-  tab.click("Open the ball")
-  tab.click("Skip to morning")
+  hold_ball(tab)
 
   made = script.game.register.editions
     .filter(edition => edition.maker == :house)

@@ -1,5 +1,5 @@
 import test_tabs
-import ../helpers { open_season, purse_after_ball, text_of }
+import ../helpers { hold_ball, open_season, pick, text_of }
 import ../rules/cases {
   accepting, delphine, first_edition, good_exclusive, honoria, opening, sidonie, spoiled_exclusive,
 }
@@ -14,13 +14,11 @@ test "following the forewoman's advice starts a craze" {
   tab.click("Announce 20 gowns for £120")
   for _ in 0..3 {
     expect text_of(tab, "#advice").contains("Give gowns")
-    tab.type("Give away one Rose Bell", "lady")
-    tab.press("enter")
+    pick(tab, "Give away one Rose Bell", "lady")
   }
 
   expect text_of(tab, "#advice").starts_with("Now open the ball")
-  tab.click("Open the ball")
-  tab.click("Skip to morning")
+  hold_ball(tab)
   expect text_of(tab, ".gazette h3") == "The Gilt Tulip is dead | Who was that in the Rose Bell?"
   expect tab.is_visible("Worn by 2, and now craved by 30, up from 0.")
   expect text_of(tab, "#trade") == "You sold nothing. 1 of your gowns burst unseen."
@@ -74,7 +72,7 @@ test "the forewoman doesn't urge the sale of an exclusive's look until it's lost
   expect text_of(tab, "#advice") == next_advice
   tab.click("Undo")
   tab.type("Price of Azure Tulip", "40")
-  _ = purse_after_ball(tab)
+  hold_ball(tab)
   expect text_of(tab, "#result h3") == "Lady Delphine Gossamer's commission is lost"
   expect text_of(tab, "#advice") == "43 people crave the Azure Tulip, and nobody is selling it."
 }

@@ -1,6 +1,6 @@
 import json
 import test_tabs { css, open_tab, wait }
-import ../helpers { open_another_tab, open_season, text_of }
+import ../helpers { hold_ball, open_another_tab, open_season, text_of }
 import ../rules/cases { bells_announced, bells_given, first_edition, opening, penniless_entrance }
 import ../rules/diary { Diary }
 import ../rules/moves { Move }
@@ -44,8 +44,7 @@ test "a new season that's started during a ball isn't overwritten by it" {
 
 test "the player is warned before a ball that could ruin her" {
   tab = open_season(List.filled(9, Move.open_ball))
-  tab.click("Open the ball")
-  tab.click("Skip to morning")
+  hold_ball(tab)
   expect text_of(tab, "#purse") == "£0"
   tab.click("Open the ball")
   expect tab.is_visible("Risk ruin?")

@@ -1,5 +1,5 @@
 import test_tabs { css }
-import ../helpers { open_season, text_of }
+import ../helpers { hold_ball, open_season, text_of }
 import ../rules/cases { bells_announced, delphine, first_edition, one_off, opening }
 import ../rules/moves { Move }
 import ../rules/player { play_season }
@@ -42,8 +42,7 @@ test "the window's forecast follows the price, and the ball bears it out" {
   expect text_of(tab, ".demand") == "30 crave it · 30 can pay £30 · 17 will buy"
 
   // That's £420, plus 17 sales at £30, less 8 refunds of £15 and the rent.
-  tab.click("Open the ball")
-  tab.click("Skip to morning")
+  hold_ball(tab)
   expect text_of(tab, "#purse") == "£750" and text_of(tab, ".stock") == ""
 }
 
