@@ -3,13 +3,14 @@ import widgets/toasts
 import widgets/tooltips
 import ./desk
 import ./season
+import ./views/advice { Advice }
 import ./views/almanac { Almanac }
 import ./views/atelier { Atelier }
 import ./views/ballroom { Ballroom }
 import ./views/calling_card { CallingCard }
 import ./views/engagement { Engagement }
 import ./views/finale { Finale }
-import ./views/gazette { Advice, Gazette }
+import ./views/gazette { Gazette }
 import ./views/masthead { Masthead }
 import ./views/post { Post }
 import ./views/windows { Windows }

@@ -15,8 +15,3 @@ h2 { padding-bottom: 0.25rem; border-bottom: 3px double; color: inherit; font-si
 h3 { color: inherit; font-weight: 700; line-height: 1.1 }
 article:first-of-type h3 { font-size: 1.45rem }
 #trade { padding-top: 0.45rem; border-top: 1px solid; font-style: italic }
-
-/* It has room for its longest advice, so that the window below doesn't move under the pointer. */
-aside { min-height: 6.4rem; padding: 0.5rem 0.8rem; border: 1px solid #ecca7a66; border-radius: 14px; background: #ecca7a14 }
-aside small { font-size: 0.72rem; color: var(--gold) }
-aside p { font-size: 0.9rem; line-height: 1.35 }

@@ -1,4 +1,4 @@
-// The morning paper, and the forewoman's advice.
+// The morning paper.
 import ../rules/news
 import ../season
 
@@ -18,11 +18,4 @@ pub view Gazette() {
     }
     if season.game.ledger.last() is some(night) { <p id="trade">{news.trade_report(night)}</p> }
   </section>
-}
-
-pub view Advice() {
-  <aside>
-    <small>"Your forewoman says"</small>
-    <p id="advice">{news.advice(season.game)}</p>
-  </aside>
 }
