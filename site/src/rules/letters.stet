@@ -9,10 +9,10 @@ pub const term_length = 4
 const least_bond = 100
 
 // What a letter asks for. A morning's letters come in this order.
-pub table Request | bonds_in_fee: Int | phrase: Str {
-  exclusive       | 4                 | "an exclusive of"
-  craze           | 5                 | "a craze for"
-  entrance        | 2                 | "an entrance in"
+pub table Request | bonds_in_fee: Int {
+  exclusive       | 4
+  craze           | 5
+  entrance        | 2
 }
 
 // A season's first ball is number 1.
@@ -23,8 +23,6 @@ pub fn Letter.look(self) -> Look { @patron.pet_look() }
 pub fn Letter.bond(self) -> Int { bond_for(@look()) }
 
 pub fn Letter.fee(self) -> Int { @request.bonds_in_fee * @bond() }
-
-pub fn Letter.wish(self) -> Text { "{@request.phrase} the {@look().label()}" }
 
 fn bond_for(look: Look) -> Int {
   least_bond + (look.shape.recipe_price + look.sheen.recipe_price) / 4

@@ -1,5 +1,4 @@
 import ./cases { accepting, good_craze, good_exclusive, lucky_entrance }
-import ./commission { Showing }
 import ./script { Script, rose_bell }
 
 fn headline(before: Int, now: Int, is_remembered: Bool = false) -> Text? {
@@ -19,7 +18,7 @@ test "a headline fits the way that a craze is going" {
 
 fn report_after(balls: Int, take script: Script) -> Text? {
   for _ in 0..balls { _ = script.ball() }
-  commission_report(script.game)?.detail
+  commission_story(script.game)?.detail
 }
 
 test "the paper says why a commission was kept, on the next morning only" {
@@ -44,15 +43,4 @@ test "the paper says why a commission was lost" {
   reckless.announce(115, rose_bell)
   expect report_after(1, reckless)
     == "The house was ruined before her terms were met. She keeps your £100 bond."
-}
-
-test "a near miss is told by the nights that could have counted" {
-  letters = Game(1).letters
-  near = Showing { buyers: 2, is_patron_a_buyer: true, spoilers: [30], craving: 99 }
-  unworn = Showing { buyers: 0, is_patron_a_buyer: false, spoilers: [], craving: 140 }
-  showings: List<Showing> = [near, unworn, Showing { ..near, craving: 20 }, unworn]
-  expect shortfall_of(Commission { letter: letters[1], showings })
-    == "After a buyer arrived in the Rose Bell, at most 99 craved it, of the 100 needed."
-  expect shortfall_of(Commission { letter: letters[2], showings })
-    == "Whenever she arrived in the Azure Bell as a buyer, someone else wore it too."
 }

@@ -1,6 +1,6 @@
 // The commission that's open: how it stands, and how tonight looks for it.
-import ../rules/briefing { likely_sales, likely_spoilers, progress_of, terms_of }
 import ../rules/commission { Commission }
+import ../rules/commission_words { likely_sales, likely_spoilers, progress_of, terms_of, wish_of }
 import ../rules/words { money }
 import ../season
 import ./errands { Errands }
@@ -11,7 +11,7 @@ pub view Engagement(commission: Commission) {
 
   <section class="panel" id="commission" aria-label="Your commission" inert={season.is_at_ball}>
     <div>
-      <h2>"{@letter.patron.name} desires {@letter.wish()}"</h2>
+      <h2>"{@letter.patron.name} desires {wish_of(@letter)}"</h2>
       <p class="terms">"“{terms_of(@letter)}”"</p>
     </div>
     <div>

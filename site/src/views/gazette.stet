@@ -3,13 +3,13 @@ import ../rules/news
 import ../season
 
 pub view Gazette() {
-  live stories = news.stories(season.game)
-  live report = news.commission_report(season.game)
+  live stories = news.craze_stories(season.game)
+  live result = news.commission_story(season.game)
 
   <section class="gazette" aria-label="The Daily Lather" aria-live="polite">
     <h2>"The Daily Lather"</h2>
-    if @report is some(report) {
-      <article id="result"><h3>{report.headline}</h3><p>{report.detail}</p></article>
+    if @result is some(story) {
+      <article id="result"><h3>{story.headline}</h3><p>{story.detail}</p></article>
     } else if @stories.is_empty() {
       <h3>"A quiet night"</h3>
     }

@@ -1,7 +1,7 @@
 // The letters that have come this morning.
 import icons { Icon }
 import ../draw/bubble { hue_of }
-import ../rules/briefing { lack_for, terms_of }
+import ../rules/commission_words { lack_for, terms_of, wish_of }
 import ../rules/letters { Letter }
 import ../rules/words { money }
 import ../season
@@ -36,7 +36,7 @@ view Sheet(letter: Letter) {
     >
       <Icon name={icons.crown}/>
     </span>
-    <p class="wish">"Dear House of Bubbles," <br/> "I desire " <b>{letter.wish()}</b> "."</p>
+    <p class="wish">"Dear House of Bubbles," <br/> "I desire " <b>{wish_of(letter)}</b> "."</p>
     <p class="terms">{terms_of(letter)}</p>
     if lack_for(letter, season.game) is some(lack) { <p class="lack">{lack}</p> }
     <p class="signature">"Yours, {letter.patron.name}"</p>

@@ -29,3 +29,14 @@ test "an entrance that was made in company says so" {
   expect progress_of(Commission { letter: game.letters[2], showings: [crowded] }, game)
     == "At the last ball, she wasn't the only one in it."
 }
+
+test "a near miss is told by the nights that could have counted" {
+  letters = Game(1).letters
+  near = Showing { buyers: 2, is_patron_a_buyer: true, spoilers: [30], craving: 99 }
+  unworn = Showing { buyers: 0, is_patron_a_buyer: false, spoilers: [], craving: 140 }
+  showings: List<Showing> = [near, unworn, Showing { ..near, craving: 20 }, unworn]
+  expect shortfall_of(Commission { letter: letters[1], showings })
+    == "After a buyer arrived in the Rose Bell, at most 99 craved it, of the 100 needed."
+  expect shortfall_of(Commission { letter: letters[2], showings })
+    == "Whenever she arrived in the Azure Bell as a buyer, someone else wore it too."
+}
