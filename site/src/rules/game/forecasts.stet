@@ -2,8 +2,9 @@
 part of game
 
 // The register as it would stand this evening, if the shops opened now.
-pub fn Game.after_shopping(self) -> Register {
-  var register = copy @register
+pub fn Game.after_shopping(self) -> Register { @shopped_from(@register) }
+
+fn Game.shopped_from(self, take register: Register) -> Register {
   market.open_shops(edit register, @society.people, @society.tastes)
   register
 }
@@ -23,12 +24,12 @@ pub fn Game.forecast(self, letter: Letter) -> Showing {
   Showing.of(letter, lasting_outfits(@after_shopping()), @society)
 }
 
+// How many would buy from an edition today, if it were announced now.
 pub fn Game.first_day_sales(self, plan: Plan) -> Int {
   if @refusal(:announce(plan)) is not none { return 0 }
   var register = copy @register
   id = register.announce(:house, plan.design, plan.size, plan.price)
-  market.open_shops(edit register, @society.people, @society.tastes)
-  register.editions[id].owners.size
+  @shopped_from(register).editions[id].owners.size
 }
 
 // Whether the rent would go unpaid if every gown that can burst did, and no commission paid.

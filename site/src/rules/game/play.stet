@@ -46,6 +46,8 @@ pub fn Game.play(edit self, move: Move) {
   claim if move is :open_ball { @cash >= old @cash - rent } else { @cash <= old @cash }
 
   if @refusal(move) is not none { return }
+
+  // From here on nothing can be refused, so a gift or a replacement just makes its gown.
   match move {
     :learn(recipe) => {
       @spend(recipe.price())
@@ -57,7 +59,10 @@ pub fn Game.play(edit self, move: Move) {
     }
     :reprice(id, price) => @register.reprice(id, price)
     :withdraw(id) => @register.withdraw(id)
-    :give(id, person) => if @register.issue(id, person, 0) { @gifts_left -= 1 }
+    :give(id, person) => {
+      @register.make_gown(id, person, 0)
+      @gifts_left -= 1
+    }
     :send_another(person) => if @burst_gift_of(person) is some(id) {
       @spend(courier_fee)
       @register.make_gown(id, person, 0)
