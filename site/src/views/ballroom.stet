@@ -78,6 +78,7 @@ pub view Ballroom() {
         label="Call on someone"
         prompt="Call on someone…"
         among={season.game.society.people.map(person => person.id)}
+        objection={_ => none}
         on.pick={desk.visit(value)}
       />
     </div>

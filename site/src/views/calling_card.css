@@ -11,6 +11,5 @@ li { margin: 0 }
 li.inferior { color: var(--scorn) }
 
 .offer-gift { display: grid; text-align: center }
-.offer-gift button:enabled { border: 1px solid var(--gold); color: var(--gold) }
 .offer-gift small { color: var(--muted-foreground) }
 .cravings :global(button) { margin-right: 0.5rem }

@@ -7,6 +7,7 @@ import ../rules/moves { courier_fee }
 import ../rules/register { Gown }
 import ../season
 import ./courier { SendAnother }
+import ./gifts { GiveHer }
 import ./look_button { LookButton }
 import ../rules/words { money }
 
@@ -62,17 +63,7 @@ view Gifts(person: Person) {
   } else {
     for id in season.game.register.window(:house) {
       edition = season.game.register.editions.get(id) else continue
-      refusal = season.game.refusal(:give(id, person.id))
-      <div class="offer-gift">
-        <button
-          class="small"
-          disabled={refusal is not none}
-          on.click={season.play(:give(id, person.id))}
-        >
-          <Icon name={icons.gift}/>"Give her the {edition.design.look.label()}"
-        </button>
-        if refusal is some(why) { <small>{why.reason}</small> }
-      </div>
+      <GiveHer person={person} edition={id} look={edition.design.look}/>
     }
   }
 }

@@ -1,7 +1,7 @@
 import test_tabs { BrowserTab, css, role }
 import ../draw/seating { spots }
-import ../helpers { call_on, open_season, pick, text_of }
-import ../rules/cases { bells_announced, bells_given, delphine, honoria, opening, sidonie }
+import ../helpers { call_on, open_season, text_of }
+import ../rules/cases { bells_announced, delphine, honoria, opening, sidonie }
 import ../rules/game { Game }
 import ../rules/taste { Sighting }
 
@@ -33,24 +33,6 @@ test "the right person is found when the ballroom is zoomed in" {
   test_tabs.wait(1s)
   click_person(tab, delphine)
   expect text_of(tab, "#card h2") == "Lady Delphine Gossamer"
-}
-
-test "a countess turns down a plain gown" {
-  tab = open_season(bells_announced().moves)
-  call_on(tab, "COUNTESS")
-  expect tab.is_disabled("Give her the Rose Bell") and tab.is_visible("She wouldn't be seen in it.")
-  tab.click("Put her card away")
-  expect tab.count(css("#card")) == 0
-}
-
-test "the window offers the most admired first, and stops after three gifts" {
-  tab = open_season(bells_announced().moves)
-  for name in ["Delphine Gossamer", "Sidonie Puffett", "Honoria Wisp"] {
-    pick(tab, "Give away one Rose Bell", "lady")
-    expect tab.is_visible("Lady {name} will wear your Rose Bell tonight.")
-  }
-
-  expect not tab.is_visible("Give away one Rose Bell")
 }
 
 test "her card tells what she wore and each gown that she saw" {
@@ -107,15 +89,4 @@ test "the keyboard can find out whom she saw a gown on" {
   tab.press_in(css(".offer button.plain"), "shift+tab")
   test_tabs.wait(1s)
   expect tab.texts(role(:tooltip)) == [society.people[sighting.wearer].name]
-}
-
-test "once the gifts are gone a card says so, unless she wouldn't take one anyway" {
-  tab = open_season(bells_given().moves)
-  for (name, why) in [
-    ("Eudora Gossamer", "You've given all your gifts for this ball."),
-    ("Tabitha Frothing", "She wouldn't be seen in it."),
-  ] {
-    call_on(tab, name)
-    expect tab.is_disabled("Give her the Rose Bell") and text_of(tab, ".offer-gift small") == why
-  }
 }

@@ -1,14 +1,14 @@
 // The button that replaces a burst gift, with why it can't be pressed.
-import widgets/toasts
 import ../rules/city { Person }
 import ../rules/looks { Look }
 import ../season
+import ./gifts { show_gift_notice }
 
 pub view SendAnother(person: Person, look: Look, ...button) {
   live refusal = season.game.refusal(:send_another(person.id))
 
   fn send() {
-    toasts.show("{person.name} will wear your {look.label()} tonight.", duration: 3s)
+    show_gift_notice(person, look)
     season.play(:send_another(person.id))
   }
 

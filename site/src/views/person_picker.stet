@@ -2,18 +2,27 @@
 import unicode
 import widgets/combobox { Combobox }
 import ../rules/city { PersonId, admirers_of }
+import ../rules/moves { Refusal }
 import ../season
 
-// If she's being picked for a gift, `edition` is what it would come from.
+// It offers those of `among` who have no objection. If what's typed matches only people who have
+// one, it names the first of them in precedence, with her reason.
 pub view PersonPicker(
   label: Str,
   prompt: Str,
   among: List<PersonId>,
-  edition: Int? = none,
+  objection: fn(PersonId) -> Refusal?,
   on.pick: PersonId,
 ) {
   var query = ""
-  live matches = among.filter(id => is_match(id, @query))
+  live choices = among.filter(id => objection(id) is none)
+  live matches = @choices.filter(id => is_match(id, @query))
+
+  fn excuse() -> Text? {
+    person = try season.game.society.people.first_where(person => is_match(person.id, @query))
+    why = try objection(person.id)
+    "{person.name}. {why.reason}"
+  }
 
   <Combobox
     aria-label={label}
@@ -21,7 +30,7 @@ pub view PersonPicker(
     text={@query}
     options={@matches}
     mode={:auto_highlight}
-    no_options={excuse_for(@query, edition) else "Nobody by that name"}
+    no_options={excuse() else "Nobody by that name"}
     popup_class="people"
     on.input={@query = value}
     on.pick={
@@ -36,13 +45,6 @@ pub view PersonPicker(
 fn is_match(id: PersonId, query: Str) -> Bool {
   person = season.game.society.people[id]
   unicode.lower("{person.name} {person.rank.label}").contains(unicode.lower(query.trim()))
-}
-
-// The first in precedence who matches, and why she can't be given a gown from the edition.
-fn excuse_for(query: Str, edition: Int?) -> Text? {
-  person = try season.game.society.people.first_where(person => is_match(person.id, query))
-  why = try season.game.refusal(:give(try edition, person.id))
-  "{person.name}. {why.reason}"
 }
 
 view PersonRow(id: PersonId) {

@@ -1,15 +1,13 @@
 // What's on sale, in the player's window and in her rivals'.
 import icons { Icon }
-import widgets/toasts
-import ../rules/city { PersonId }
 import ../rules/game { window_size }
 import ../rules/moves { courier_fee }
 import ../rules/register { Edition, Maker }
 import ../season
 import ./courier { SendAnother }
 import ./dial { Dial }
+import ./gifts { GiveOneTo }
 import ./look_button { LookButton }
-import ./person_picker { PersonPicker }
 import ../rules/words { money }
 
 live is_trading = not season.game.is_over()
@@ -66,16 +64,6 @@ view Offer(id: Int, edition: Edition) {
 view Trade(id: Int, edition: Edition) {
   live look = edition.design.look
   live means = season.game.society.means_of_admirers(@look)
-  live muses = season.game.society.muses_for(@look)
-    .filter(muse => season.game.refusal(:give(id, muse)) is none)
-
-  fn give_to(muse: PersonId) {
-    toasts.show(
-      "{season.game.society.people[muse].name} will wear your {@look.label()} tonight.",
-      duration: 3s,
-    )
-    season.play(:give(id, muse))
-  }
 
   <Dial
     key={season.revision}
@@ -90,15 +78,7 @@ view Trade(id: Int, edition: Edition) {
     "{@means.size} crave it · {@means.count(most => most >= edition.price)} can pay {money(edition.price)} · "
     <b>"{season.orders.count((_, ordered) => ordered == id)} will buy"</b>
   </p>
-  if season.game.gifts_left > 0 {
-    <PersonPicker
-      label="Give away one {@look.label()}"
-      prompt="Give one to…"
-      among={@muses}
-      edition={id}
-      on.pick={give_to(value)}
-    />
-  }
+  if season.game.gifts_left > 0 { <GiveOneTo edition={id} look={@look}/> }
 }
 
 view BurstGifts() {
