@@ -10,6 +10,4 @@ li { margin: 0 }
 .facts dt.admirers { color: #8fe3ff }
 li.inferior { color: var(--scorn) }
 
-.offer-gift { display: grid; text-align: center }
-.offer-gift small { color: var(--muted-foreground) }
 .cravings :global(button) { margin-right: 0.5rem }

@@ -3,10 +3,9 @@ import icons { Icon }
 import ../desk
 import ../rules/ball { group_sightings }
 import ../rules/city { Person, Regard, admirers_of }
-import ../rules/moves { courier_fee }
 import ../rules/register { Gown }
 import ../season
-import ./courier { SendAnother }
+import ./courier { HerBurstGift }
 import ./gifts { GiveHer }
 import ./look_button { LookButton }
 import ../rules/words { money }
@@ -31,7 +30,7 @@ pub view CallingCard(person: Person) {
       </div>
     </dl>
     <Gifts person={person}/>
-    if not season.is_at_ball { <BurstGift person={person}/> }
+    if not season.is_at_ball { <HerBurstGift person={person}/> }
     <div><h3 class="idols">"She admires"</h3><p>{person.idols.map(name_of).join(", ")}</p></div>
     <div class="cravings">
       <h3>"She craves, best first"</h3>
@@ -66,16 +65,6 @@ view Gifts(person: Person) {
       <GiveHer person={person} edition={id} look={edition.design.look}/>
     }
   }
-}
-
-view BurstGift(person: Person) {
-  id = season.game.burst_gift_of(person.id) else return
-  look = season.game.register.editions[id].design.look
-
-  <div class="offer-gift" id="amends">
-    <small>"Her {look.label()} burst. A courier costs {money(courier_fee)}."</small>
-    <SendAnother person={person} look={look}/>
-  </div>
 }
 
 fn describe(regard: Regard, count: Int) -> Text { count.with_noun(regard.name, "{regard.name}s") }

@@ -7,7 +7,3 @@ small, .demand, .rival span { font-size: 0.75rem; color: var(--muted-foreground)
 .stock { margin-left: auto; white-space: nowrap }
 .demand { margin: 0.2rem 0 }
 .demand b { color: var(--gold); white-space: nowrap }
-
-#burst ul { display: grid; gap: 0.4rem; margin: 0.4rem 0 0; padding: 0 }
-#burst li { display: flex; flex-wrap: wrap; align-items: center; gap: 0 0.6rem; margin: 0; padding: 0.3rem 0.5rem 0.4rem; border-radius: 10px; background: #272046 }
-#burst b { flex-basis: 100%; font-weight: 500 }

@@ -1,10 +1,9 @@
 // What's on sale, in the player's window and in her rivals'.
 import icons { Icon }
 import ../rules/game { window_size }
-import ../rules/moves { courier_fee }
 import ../rules/register { Edition, Maker }
 import ../season
-import ./courier { SendAnother }
+import ./courier { BurstGiftList }
 import ./dial { Dial }
 import ./gifts { GiveOneTo }
 import ./look_button { LookButton }
@@ -35,7 +34,7 @@ pub view Windows() {
       edition = season.game.register.editions.get(id) else continue
       <Offer id={id} edition={edition}/>
     }
-    if not season.is_at_ball { <BurstGifts/> }
+    if not season.is_at_ball { <BurstGiftList/> }
     for maker in [Maker.couturier, Maker.copyist] { <Rival maker={maker}/> }
   </section>
 }
@@ -79,29 +78,6 @@ view Trade(id: Int, edition: Edition) {
     <b>"{season.orders.count((_, ordered) => ordered == id)} will buy"</b>
   </p>
   if season.game.gifts_left > 0 { <GiveOneTo edition={id} look={@look}/> }
-}
-
-view BurstGifts() {
-  live let_down = season.game.let_down()
-
-  if not @let_down.is_empty() {
-    <div id="burst">
-      <h3>"Gifts that burst"</h3>
-      <small>"Each costs {money(courier_fee)}, but none of today's gifts."</small>
-      <ul>
-        for id in @let_down {
-          person = season.game.society.people[id]
-          edition = season.game.burst_gift_of(id) else continue
-          look = season.game.register.editions[edition].design.look
-          <li>
-            <b>{person.name}</b>
-            <LookButton look={look}/>
-            <SendAnother person={person} look={look} aria-label="Send her another: {person.name}"/>
-          </li>
-        }
-      </ul>
-    </div>
-  }
 }
 
 view Rival(maker: Maker) {
