@@ -21,8 +21,7 @@ pub view Announcement(design: Design) {
       label="Edition"
       name="Edition size"
       number={@size}
-      usual={100}
-      most={200}
+      scale={:edition_size}
       is_mistyped={edit @is_size_mistyped}
       on.turn={@size = value}
     />
@@ -30,8 +29,7 @@ pub view Announcement(design: Design) {
       label="Price £"
       name="Price"
       number={@price}
-      usual={200}
-      most={999}
+      scale={:price}
       is_mistyped={edit @is_price_mistyped}
       on.turn={@price = value}
     />

@@ -105,14 +105,14 @@ test "an arrow key on a slider goes on from the number that was typed" {
 }
 
 // Every slider on the page.
-table Slider | label: Str           | usual: Int | most: Int {
-  size       | "Edition size"       | 100        | 200
-  price      | "Price"              | 200        | 999
-  window     | "Price of Rose Bell" | 200        | 999
+table Control | label: Str           | usual: Int | most: Int {
+  size        | "Edition size"       | 100        | 200
+  price       | "Price"              | 200        | 999
+  window      | "Price of Rose Bell" | 200        | 999
 }
 
 // The number in force, which the field and its slider both have to show.
-fn number_on(tab: BrowserTab, slider: Slider) -> Int {
+fn number_on(tab: BrowserTab, slider: Control) -> Int {
   shown = tab.value(slider.label)
   expect tab.value("{slider.label} slider") == shown
   if slider == :size {
@@ -125,11 +125,11 @@ fn number_on(tab: BrowserTab, slider: Slider) -> Int {
 
 test "every slider shows its number, and each arrow changes that by one, within what can be typed" {
   set_time_limit(180s)
-  slider = Slider.all[each(0..3)]
+  slider = Control.all[each(0..3)]
   (usual, most) = (slider.usual, slider.most)
   var rng = random.new(Int(slider))
   tab = open_season(bells_announced().moves)
-  expect tab.count(css("input[type=range]")) == Slider.all.size
+  expect tab.count(css("input[type=range]")) == Control.all.size
   for typed in [most, 1, usual + rng.below(most - usual), usual, 1 + rng.below(usual)] {
     tab.type(slider.label, "{typed}")
     expect number_on(tab, slider) == typed
@@ -144,7 +144,7 @@ test "every slider shows its number, and each arrow changes that by one, within 
 
 // Moves the pointer to a share of the way along a slider, and returns the number that's then in
 // force.
-fn point_along(tab: BrowserTab, slider: Slider, share: F64) -> Int {
+fn point_along(tab: BrowserTab, slider: Control, share: F64) -> Int {
   target = "{slider.label} slider"
   box = tab.bounding_box(target)
   tab.point_at(target, share * box.width, box.height / 2.0)
@@ -153,7 +153,7 @@ fn point_along(tab: BrowserTab, slider: Slider, share: F64) -> Int {
 
 test "a drag keeps its scale, and one among ordinary numbers is as fine after a large one" {
   set_time_limit(120s)
-  slider = Slider.all[each(0..3)]
+  slider = Control.all[each(0..3)]
   large = slider.usual + 50
   tab = open_season(bells_announced().moves)
   tab.type(slider.label, "{large}")
@@ -170,7 +170,7 @@ test "a drag keeps its scale, and one among ordinary numbers is as fine after a 
 }
 
 test "a drag that ends where it began doesn't hold the slider's end in place" {
-  slider = Slider.window
+  slider = Control.window
   tab = open_season(bells_announced().moves)
   for _ in 0..2 {
     _ = point_along(tab, slider, 0.8)
@@ -184,7 +184,7 @@ test "a drag that ends where it began doesn't hold the slider's end in place" {
 }
 
 // Puts a finger a share of the way along a slider, and leaves it `dx` and `dy` pixels from there.
-fn swipe(tab: BrowserTab, slider: Slider, share: F64, dx: F64, dy: F64) {
+fn swipe(tab: BrowserTab, slider: Control, share: F64, dx: F64, dy: F64) {
   target = "{slider.label} slider"
   scroll_to(tab, target, 400.0)
   box = tab.bounding_box(target)
@@ -193,7 +193,7 @@ fn swipe(tab: BrowserTab, slider: Slider, share: F64, dx: F64, dy: F64) {
   tab.finger_move(target, x + dx, y + dy)
 }
 
-fn has_scrolled(tab: BrowserTab, slider: Slider) -> Bool {
+fn has_scrolled(tab: BrowserTab, slider: Control) -> Bool {
   box = tab.bounding_box("{slider.label} slider")
   (box.y + box.height / 2.0 - 400.0).abs() > 5.0
 }
@@ -202,7 +202,7 @@ test "a swipe up from a slider scrolls the page, and leaves nothing to save or u
   set_time_limit(120s)
   tab = open_on_phone(opening().moves)
   save = tab.stored(:local, "season")
-  for (slider, number) in [(Slider.window, 30), (Slider.size, 20), (Slider.price, 30)] {
+  for (slider, number) in [(Control.window, 30), (Control.size, 20), (Control.price, 30)] {
     swipe(tab, slider, 0.8, 0.0, -200.0)
     tab.finger_up()
     expect has_scrolled(tab, slider) and number_on(tab, slider) == number
@@ -242,7 +242,7 @@ test "a price follows a finger that drags it sideways, and one Undo takes that b
 type Gesture = tap | drag | scroll_up | scroll_down | scroll_then_veer | interrupted | wheel
 
 // Returns the share of the way along that she has chosen, or none if she chose nothing.
-fn perform(gesture: Gesture, tab: BrowserTab, slider: Slider, start: F64, edit rng: Rng) -> F64? {
+fn perform(gesture: Gesture, tab: BrowserTab, slider: Control, start: F64, edit rng: Rng) -> F64? {
   target = "{slider.label} slider"
   box = tab.bounding_box(target)
   (slant, end) = (1.4 * rng.float() - 0.7, if start < 0.5 { start + 0.4 } else { start - 0.4 })
@@ -272,7 +272,7 @@ fn perform(gesture: Gesture, tab: BrowserTab, slider: Slider, start: F64, edit r
 
 test "a tap or a sideways drag sets any slider, no other gesture does, and the keys still work" {
   set_time_limit(240s)
-  slider = Slider.all[each(0..3)]
+  slider = Control.all[each(0..3)]
   var rng = random.new(Int(slider))
   tab = open_on_phone(opening().moves)
   for is_on_knob in [false, true] {

@@ -69,8 +69,7 @@ view Trade(id: Int, edition: Edition) {
     label="Price £"
     name="Price of {@look.label()}"
     number={edition.price}
-    usual={200}
-    most={999}
+    scale={:price}
     on.turn={season.play(:reprice(id, value))}
   />
   <p class="demand">
