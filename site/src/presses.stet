@@ -1,5 +1,6 @@
 // Keeps the second half of a double click or tap from whatever the first half uncovered. Stet drops
 // its click, but sliders, fields and the charts act on the press, which comes before that.
+// Two quick presses on one control both count, so a control that can't allow that guards itself.
 import browser
 
 // A second half comes this soon after the first, and this many pixels from it at most.

@@ -57,7 +57,8 @@ pub view Masthead() {
 }
 
 fn open_ball(event: PointerEvent) {
-  // A ball can't be undone, so a double click mustn't open the next one too.
+  // A ball can't be undone, so a double click mustn't open the next one too. With reduced motion a
+  // ball ends at once, and the second half finds this same button, which presses.stet lets through.
   if event.click_count > 1 { return }
   if season.game.risks_ruin() {
     unless = if season.game.commission is none { "" } else { ", unless a commission pays tonight" }
