@@ -10,7 +10,7 @@ const crazes: List<Craze> = [
   Craze { look: azure_tulip, counts: [0, 0, 0, 0, 0, 0, 20] },
 ]
 
-// A ball is 100 across, and 30 admirers are at 138.8 down.
+// A ball is 100 across, and a count of 30 is 138.8 down.
 fn look_under(x: F64, y: F64) -> Look? {
   look_at(Point { x, y }, Axes.fitting(964.0, crazes), crazes)
 }

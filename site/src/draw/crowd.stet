@@ -75,7 +75,7 @@ fn paint_feeling(pen: Pen, feeling: Feeling, spot: Spot) {
   (sign, color) = match feeling.mood {
     :craves => (heart, "hsl({hue_of(feeling.look.sheen)} 100% 70%)")
     :nostalgic => (star, "#fff3cf")
-    :dropped => (cross, "#c4bbe0")
+    :off_it => (cross, "#c4bbe0")
     :open | :disdains => return
   }
 

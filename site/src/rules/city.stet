@@ -50,6 +50,7 @@ pub fn Person.regard_for(self, other: Person) -> Regard {
   if other.rank == @rank { :equal } else { :superior }
 }
 
+// Those whose idol she is. A person has admirers, and a look has those who crave it.
 pub fn admirers_of(people: [Person], idol: PersonId) -> List<PersonId> {
   people.filter(person => person.idols.has(idol)).map(person => person.id)
 }

@@ -131,7 +131,8 @@ test "a ruined house has nobody to make it up to" {
   expect script.game.let_down().is_empty() and script.game.refusal(send) == :season_over
 }
 
-// The ticket's words, kept from the moves alone. Each map gives the edition of someone's gift.
+// README.md's rules for a gift that bursts, kept from the moves alone. Each map gives the edition
+// of someone's gift.
 data Model { game: Game, given_today: Map<PersonId, Int> = Map(), owed: Map<PersonId, Int> = Map() }
 
 fn Model.plain_refusal(self, person: PersonId) -> Refusal? {

@@ -13,7 +13,7 @@ import ./moves { Move, Plan, Refusal, courier_fee }
 import ./register { Register, keeps_promises }
 import ./rivals
 import ./rulebook {
-  allows, gift_that_burst, has_held_ball, has_kept_commissions, has_made, has_paid_for, is_spent,
+  allows, gift_that_burst, has_held_ball, has_updated_commissions, has_made, has_paid_for, is_spent,
   may_send_another, price_of,
 }
 import ./small_print { due_for, has_judged, has_received_letters, is_undecided, judged_until }

@@ -33,7 +33,7 @@ test "a look that takes exactly half the purse is still asked for" {
   expect (game.cash, game.letters.size) == if size == 30 { (200, 2) } else { (196, 0) }
 }
 
-// The ticket's rule, word for word: each letter is from the first person who meets all of it.
+// README.md's rule for who writes: each letter is from the first person who meets all of it.
 fn plain_writers(game: Game, past: [PersonId]) -> List<Person> {
   var writers = List<Person>()
   for _ in 0..3 {

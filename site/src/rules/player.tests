@@ -42,7 +42,7 @@ fn profit(plan: Plan) -> Int {
 }
 
 fn best_plan(look: Look, game: Game) -> Plan? {
-  means = game.society.means_of_admirers(look)
+  means = game.society.means_of_those_craving(look)
   var plans = List<Plan>()
   for soap in Soap.all.filter(soap => game.knows(:soap(soap))) {
     for poorer, price in means {
@@ -55,7 +55,7 @@ fn best_plan(look: Look, game: Game) -> Plan? {
 
 fn start_craze(edit script: Script, known: [Look]) {
   look = known.min_by(
-    look => script.game.society.count(look, :dropped)
+    look => script.game.society.count(look, :off_it)
       + script.game.society.count(look, :craves)
       - 6 * look.finery()
   ) else return

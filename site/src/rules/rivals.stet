@@ -50,10 +50,10 @@ fn mark_down(edit register: Register, maker: Maker, society: Society) {
   }
 }
 
-// The couturier sells to the richer half of a look's admirers, and would sooner withdraw it than
-// sell it cheap. The copyist sells to them all, for as long as they're a crowd.
+// The couturier sells to the richer half of those who crave a look, and would sooner withdraw it
+// than sell it cheap. The copyist sells to them all, for as long as they're a crowd.
 fn asking_price(maker: Maker, society: Society, look: Look) -> Price? {
-  means = society.means_of_admirers(look)
+  means = society.means_of_those_craving(look)
   if maker == :copyist {
     return if means.size >= 15 { Price.of(means[0]) } else { none }
   }
@@ -70,7 +70,7 @@ fn launch(edit register: Register, society: Society, edit rng: Rng) {
   claim plays_fair(old register, register)
 
   unspoilt = all_looks.filter(
-    look => grandest_rank_for(look).is_above(:gentry) and society.count(look, :dropped) == 0
+    look => grandest_rank_for(look).is_above(:gentry) and society.count(look, :off_it) == 0
   )
   look = rng.choice(unspoilt) else return
   id = register.announce(:couturier, Design { look, soap: :ambergris }, 70, 150)

@@ -174,7 +174,7 @@ spec fn has_only_new_gifts(before: Register, after: Register) -> Bool {
 }
 
 // Only accepting a letter opens a commission, and only a ball ends one.
-pub spec fn has_kept_commissions(move: Move, before: Game, after: Game) -> Bool {
+pub spec fn has_updated_commissions(move: Move, before: Game, after: Game) -> Bool {
   if move is :open_ball { return has_judged(before, after) }
   is_as_agreed = match move {
     :accept(patron) => letter_from(patron, before) is some(letter)

@@ -25,18 +25,18 @@ test "a sensible player makes a fortune, while crazes spread, collapse and retur
 
 test "the house opens in a city where a craze is already under way" {
   game = Game(each(0..8))
-  expect game.history.any(row => row.any(admirers => admirers >= 15))
+  expect game.history.any(row => row.any(craving => craving >= 15))
   expect game.register.window(:couturier).size == 1
 }
 
-test "the copyist sells only crazes, at a price that all their admirers can pay" {
+test "the copyist sells only crazes, at a price that all who crave them can pay" {
   var game = Game(1)
   var copies = 0
   for _ in 0..10 {
     for id in game.register.window(:copyist) {
       edition = game.register.editions[id]
       expect game.history.any(row => row[edition.design.look.index()] >= 60)
-      expect game.society.means_of_admirers(edition.design.look).min() == edition.price
+      expect game.society.means_of_those_craving(edition.design.look).min() == edition.price
       copies += 1
     }
 
@@ -147,9 +147,9 @@ fn check_figures(before: Game, after: Game) {
 
   expect after.cash == before.cash + earned
   expect after.cash == 600 + after.ledger.sum(night => night.change())
-  admirers =
+  craving =
     all_looks.map(look => society.people.count(person => society.liking(person.id, look) >= 30))
-  expect after.history == before.history + [admirers]
+  expect after.history == before.history + [craving]
 }
 
 test "in muddled seasons, everyone shops by the rule and sees her idols' gowns" {

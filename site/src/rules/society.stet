@@ -40,14 +40,16 @@ pub fn Society.liking(self, id: PersonId, look: Look) -> Int {
   @tastes[id].liking(@people[id], look)
 }
 
-pub type Mood = craves | nostalgic | open | dropped | disdains
+// She's off a look that she won't wear because of what she has seen, whether she has dropped it or
+// it has merely begun to bore her. Only a dropped look is later forgotten, and brings nostalgia.
+pub type Mood = craves | nostalgic | open | off_it | disdains
 
 pub fn Society.mood(self, id: PersonId, look: Look) -> Mood {
   liking = @liking(id, look)
   opinion = @tastes[id].of(look)
   if liking >= craving { return :craves }
   if liking < indifference {
-    return if opinion.impression < 0 { :dropped } else { :disdains }
+    return if opinion.impression < 0 { :off_it } else { :disdains }
   }
 
   if opinion.memory == :forgotten { :nostalgic } else { :open }
@@ -63,7 +65,7 @@ pub fn Society.cravings(self, id: PersonId) -> List<Look> {
 }
 
 // What each person who craves a look can pay, with the least first.
-pub fn Society.means_of_admirers(self, look: Look) -> List<Int> {
+pub fn Society.means_of_those_craving(self, look: Look) -> List<Int> {
   @people.filter(person => @mood(person.id, look) == :craves).map(person => person.means).sorted()
 }
 

@@ -21,7 +21,7 @@ test "a countess's gown is craved by her admirers, and dropped by her betters wh
   admirers = admirers_of(society.people, 15)
   expect not admirers.is_empty()
   for id in admirers { expect society.mood(id, look) == :craves }
-  for id in society.people[15].idols[..2] { expect society.mood(id, look) == :dropped }
+  for id in society.people[15].idols[..2] { expect society.mood(id, look) == :off_it }
   expect society.last_ball.wearers_of(look) == 1
 }
 

@@ -30,7 +30,7 @@ fn chase(letter: Letter, edit script: Script, edit rng: Rng) {
   }
 }
 
-// The ticket's terms, word for word. `nights` has the game before and after each ball so far.
+// The terms in README.md's table. `nights` has the game before and after each ball so far.
 fn plain_ending(letter: Letter, nights: [(Game, Game)]) -> Ending? {
   (patron, look) = (letter.patron, letter.look())
   var good_balls = 0

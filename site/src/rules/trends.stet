@@ -22,7 +22,7 @@ pub fn Craze.before(self) -> Int { @counts.get(@counts.size - 2) else 0 }
 
 pub fn Craze.change(self) -> Int { @now() - @before() }
 
-// Whether it had lost more than half of its admirers before the last ball.
+// Whether it had lost more than half of those who craved it before the last ball.
 pub fn Craze.had_collapsed(self) -> Bool {
   @counts[..max(@counts.size - 1, 0)].any(count => count > 2 * @before())
 }

@@ -107,7 +107,7 @@ data LookRow {
   craving: Int,
   change: Int,
   worth: Int,
-  dropped: Int,
+  off_it: Int,
   nostalgic: Int,
 }
 
@@ -120,8 +120,8 @@ fn look_row(craze: Craze) -> LookRow {
     name: craze.look.label(),
     craving: craze.now(),
     change: craze.change(),
-    worth: society.means_of_admirers(craze.look).sum(),
-    dropped: society.count(craze.look, :dropped),
+    worth: society.means_of_those_craving(craze.look).sum(),
+    off_it: society.count(craze.look, :off_it),
     nostalgic: society.count(craze.look, :nostalgic),
   }
 }
@@ -133,7 +133,7 @@ view Looks() {
     column("craving", "Crave it", numeric: true),
     column("change", "Change", numeric: true),
     column("worth", "Their means", numeric: true),
-    column("dropped", "Off it", numeric: true),
+    column("off_it", "Off it", numeric: true),
     column("nostalgic", "Nostalgic", numeric: true),
   ]
   live table =

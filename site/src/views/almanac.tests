@@ -6,7 +6,7 @@ import ../rules/script { rose_bell }
 
 with test_tabs
 
-test "the chart puts a look's admirers at the right ball and height" {
+test "the chart puts the number who crave a look at the right ball and height" {
   tab = open_season(opening().moves)
   tab.click("Only Rose Bell")
   wait(500ms)
@@ -74,7 +74,7 @@ test "the chart keeps its shape if the window shrinks while a wave is pointed at
   expect tab.attribute(css("#crazes"), "height") == "190"
 }
 
-test "the table of looks counts admirers, and adds up their means" {
+test "the table of looks counts those who crave each, and adds up their means" {
   script = opening()
   tab = open_season(script.moves)
   tab.click("Looks")

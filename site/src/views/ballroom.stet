@@ -128,7 +128,7 @@ view Tally(look: Look) {
     <b style.color="hsl({hue_of(look.sheen)} 100% 70%)">"♥"</b>
     " {season.game.society.count(look, :craves)} craving it"
   </span>
-  <span>"✕ {season.game.society.count(look, :dropped)} off it"</span>
+  <span>"✕ {season.game.society.count(look, :off_it)} off it"</span>
   <span><b>"✦"</b>" {season.game.society.count(look, :nostalgic)} nostalgic"</span>
   <span>"{season.game.society.count(look, :disdains)} too grand"</span>
 }

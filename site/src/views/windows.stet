@@ -62,7 +62,7 @@ view Offer(id: Int, edition: Edition) {
 // Its price, the demand for it and its gifts.
 view Trade(id: Int, edition: Edition) {
   live look = edition.design.look
-  live means = season.game.society.means_of_admirers(@look)
+  live means = season.game.society.means_of_those_craving(@look)
 
   <Dial
     key={season.revision}

@@ -25,7 +25,7 @@ pub fn Game.play(edit self, move: Move) {
 
   claim if allows(old self, move) { has_paid_for(move, old self, self) }
 
-  claim if allows(old self, move) { has_kept_commissions(move, old self, self) }
+  claim if allows(old self, move) { has_updated_commissions(move, old self, self) }
 
   // A morning's letters are settled before its first move.
   claim if move is :open_ball and allows(old self, move) {
